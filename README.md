@@ -1,0 +1,3 @@
+# Formulas From a Mass
+
+A command that finds the formulas that could add up to a measured molecular mass.
