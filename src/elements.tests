@@ -1,0 +1,34 @@
+const header = "symbol,mass,valence,min,max\n"
+
+fn refusal(text: Str) -> Text {
+  _ = read_table(text) catch e { return "{e}" }
+  "accepted"
+}
+
+test "a table is read exactly, and sorted by mass" {
+  expect read_table("{header}Cl,34.968852682,1,0,2\nH,1.007825031898,1,3,90\n") == [
+    Element { symbol: "H", mass: 1.007825031898, valence: 1, min: 3, max: 90 },
+    Element { symbol: "Cl", mass: 34.968852682, valence: 1, min: 0, max: 2 },
+  ]
+}
+
+test "a table may come from a spreadsheet, or be typed with spaces" {
+  text = "\u{feff}Max, Min, Symbol, Mass, Valence, Name\r\n\r\n9, 1, C, 12, 4, carbon\r\n"
+  expect read_table(text) == [Element { symbol: "C", mass: 12, valence: 4, min: 1, max: 9 }]
+}
+
+test "a bad table is refused, with the place and the reason" {
+  expect refusal("") == "the table has no elements"
+  expect refusal(header) == "the table has no elements"
+  expect refusal("{header}C,12,4,0,9\nC,13,4,0,9\n") == "C is in the table twice, on line 3"
+  expect refusal("{header}c,12,4,0,9\n")
+    == "symbol: must be a capital and at most one small letter, on line 2"
+  expect refusal("{header}C,0,4,0,9\n") == "mass: must be above 0 and at most 1,000,000, on line 2"
+  expect refusal("{header}C,12.0000000000001,4,0,9\n")
+    == "mass: must be a number with at most 12 decimal places, on line 2"
+  expect refusal("{header}C,12,0,0,9\n") == "valence: must be 1 to 255, on line 2"
+  expect refusal("{header}C,12,4,-1,9\n") == "min: must be 0 to 1000000000, on line 2"
+  expect refusal("{header}C,12,4,10,9\n") == "min is above max, on line 2"
+  expect refusal("symbol,mass,min,max\nC,12,0,9\n")
+    == "valence: there's no column with this name, on line 2"
+}
