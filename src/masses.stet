@@ -7,7 +7,7 @@ pub type Daltons = Decimal(12)
 pub type Mass = Daltons where 0 < it <= 1_000_000, "must be above 0 and at most 1,000,000"
 pub type Units = Int where 0 <= it <= 2_000_000_000_000_000_000
 
-type Ppm = Decimal(6)
+pub type Ppm = Decimal(6)
 pub type RelativeMargin = Ppm where 0 <= it <= 1_000_000
 pub type AbsoluteMargin = Daltons where 0 <= it <= 1_000_000
 pub type Tolerance = relative(RelativeMargin) | absolute(AbsoluteMargin)
