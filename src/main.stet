@@ -1,19 +1,54 @@
 import cli
-import ./masses { Daltons, Mass, Tolerance, exact_text }
+import io
+import system
+import ./analysis { Question }
+import ./elements
+import ./masses { Mass, Tolerance }
+import ./report
+import ./search { Budget }
 
 // Finds the formulas that could have a measured mass. Masses are neutral, and in daltons.
 data Options {
-  mass: Mass,            // the mass of the whole molecule
+  mass: Mass,  // the mass of the whole molecule
+  elements: cli.File,  // a CSV table with the columns symbol, mass, valence, min and max
   tolerance: Tolerance,  // how far off a mass may be, as in 5ppm or 0.002Da
+  max_formulas: Size = 100_000,  // cut a search short if it finds more than this
+  max_steps: Size = 1_000_000_000,  // cut a search short after trying this many atom counts
 }
 
-Options is cli.Cli { mass as "MASS", tolerance as "-t --tolerance AMOUNT" }
+Options is cli.Cli {
+  mass as "MASS", elements as "-e --elements FILE", tolerance as "-t --tolerance AMOUNT"
+}
+
+const exit_cut_short: u8 = 1
+const exit_bad_input: u8 = 2
+const exit_output_lost: u8 = 3
+
+fn complain(exit_code: u8, message: Str) -> u8 {
+  io.report(exit_code, "formulas: {system.unquoted_line(message)}")
+}
 
 fn main() -> u8 {
   options = cli.read<Options>("formulas") catch e { return cli.report(e) }
-  window = masses.window(options.mass, options.tolerance)
-  low = exact_text(Daltons.units(window.low))
-  high = exact_text(Daltons.units(window.high))
-  Console.print("{low} to {high} Da")
-  0
+  text = io.read_text(options.elements.path()) catch e {
+    return complain(exit_bad_input, e.unquoted())
+  }
+
+  table = elements.read_table(text) catch e {
+    return complain(exit_bad_input, "{options.elements.text()}: {e}")
+  }
+
+  question = Question {
+    table,
+    mass: options.mass,
+    tolerance: options.tolerance,
+    budget: Budget { formulas: options.max_formulas, steps: options.max_steps },
+  }
+
+  answer = analysis.analyze(question)
+  io.with_stdout(add => add(report.write(question, answer))) catch e {
+    return complain(exit_output_lost, "the output is incomplete: {e.text()}")
+  }
+
+  if answer.cutoff is none { 0 } else { exit_cut_short }
 }

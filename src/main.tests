@@ -1,10 +1,68 @@
 // These tests run the real main on a simulated machine.
-import server/scenarios { CommandResult, run_command }
+import server/scenarios { CommandResult, run_command, write_file }
+import ./samples { chnops_csv }
 
-fn with_tool(scene: fn()) { scenarios.run(main, autostart: false, scene) }
+fn with_tool(scene: fn()) {
+  scenarios.run(main, autostart: false, () => {
+    write_file("chnops.csv", chnops_csv)
+    scene()
+  })
+}
 
-test "prints the masses that fit" with scenarios {
+fn expect_output(arguments: Str, exit_code: u8, lines: Str) {
+  expect run_command("-e chnops.csv {arguments}")
+    == CommandResult { exit_code, stdout: "{lines}\n" }
+}
+
+fn expect_refusal(arguments: Str, message: Str) {
+  expect run_command(arguments) == CommandResult { exit_code: 2, stderr: "formulas: {message}\n" }
+}
+
+test "lists the formulas that fit, closest first" with scenarios {
+  with_tool(() => expect_output("194.0804 -t 2ppm", 0, """
+    Mass 194.0804 Da, within 2 ppm: 3 formulas found.
+
+    Rank  Formula           Mass  Error/ppm
+       1  C8H10N4O2   194.080376      +0.13
+       2  C4H21NOPS2  194.080219      +0.93
+       3  C4H13N5O2P  194.080687      -1.48
+    """))
+}
+
+test "says so if nothing fits" with scenarios {
   with_tool(() => {
-    expect run_command("200 -t 5ppm") == CommandResult { stdout: "199.999 to 200.001 Da\n" }
+    expect_output("12.5 -t 0.1Da", 0, "Mass 12.5 Da, within 0.1 Da: 0 formulas found.")
+  })
+}
+
+test "says so if the search was cut short" with scenarios {
+  with_tool(() => {
+    expect_output("194.0804 -t 2ppm --max-formulas 1", 1, """
+      Mass 194.0804 Da, within 2 ppm: 1 formula found.
+      CUT SHORT at --max-formulas 1: better formulas may be missing.
+
+      Rank  Formula          Mass  Error/ppm
+         1  C8H10N4O2  194.080376      +0.13
+      """)
+    expect_output("194.0804 -t 2ppm --max-steps 3", 1, """
+      Mass 194.0804 Da, within 2 ppm: 0 formulas found.
+      CUT SHORT at --max-steps 3: better formulas may be missing.
+      """)
+  })
+}
+
+test "bad input is refused" with scenarios {
+  with_tool(() => {
+    write_file("bad.csv", "symbol,mass,valence,min,max\nC,12,4,5,1\n")
+    expect_refusal("16 -t 5ppm -e bad.csv", "bad.csv: min is above max, on line 2")
+    expect_refusal("16 -t 5ppm -e missing.csv", "missing.csv: no such file or folder")
+    expect_refusal(
+      "0 -t 5ppm -e chnops.csv",
+      "MASS: must be above 0 and at most 1,000,000 (see --help)",
+    )
+    expect_refusal(
+      "16 -t 5 -e chnops.csv",
+      "--tolerance must be a number and a unit, such as 5ppm or 0.002Da (see --help)",
+    )
   })
 }
