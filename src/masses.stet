@@ -5,7 +5,8 @@ pub type Daltons = Decimal(12)
 
 // A whole number of 10^-12 daltons is what's summed. The limit keeps that within 64 bits.
 pub type Mass = Daltons where 0 < it <= 1_000_000, "must be above 0 and at most 1,000,000"
-pub type Units = Int where 0 <= it <= 2_000_000_000_000_000_000
+pub const max_units = 2_000_000_000_000_000_000
+pub type Units = Int where 0 <= it <= max_units
 
 pub type Ppm = Decimal(6)
 pub type RelativeMargin = Ppm where 0 <= it <= 1_000_000

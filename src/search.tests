@@ -91,3 +91,9 @@ test "a search that runs out of steps says so" {
   window = masses.window(194.080376, :relative(50))
   expect find(chnops(), window, Budget { ..unlimited, steps: 20 }).cutoff == :too_many_steps
 }
+
+// Trying every count that isn't too heavy takes over 5 million steps.
+test "the remainder tables skip nearly all of the counts" {
+  window = masses.window(610.153385, :relative(1))
+  expect find(chnops(), window, Budget { ..unlimited, steps: 20_000 }).cutoff is none
+}
