@@ -2,6 +2,7 @@ import cli
 import io
 import system
 import ./analysis { Question }
+import ./bonding { Checks, Rule }
 import ./elements
 import ./masses { Mass, Tolerance }
 import ./report
@@ -12,12 +13,18 @@ data Options {
   mass: Mass,  // the mass of the whole molecule
   elements: cli.File,  // a CSV table with the columns symbol, mass, valence, min and max
   tolerance: Tolerance,  // how far off a mass may be, as in 5ppm or 0.002Da
+  skip: List<Rule>,  // turn a bonding check off
+  min_dbe: u32?,  // reject formulas with fewer rings and double bonds
+  max_dbe: u32?,  // reject formulas with more rings and double bonds
   max_formulas: Size = 100_000,  // cut a search short if it finds more than this
   max_steps: Size = 1_000_000_000,  // cut a search short after trying this many atom counts
-}
+} where (min_dbe else 0) <= (max_dbe else u32.max_value()), "--min-dbe is above --max-dbe"
 
 Options is cli.Cli {
-  mass as "MASS", elements as "-e --elements FILE", tolerance as "-t --tolerance AMOUNT"
+  mass as "MASS",
+  elements as "-e --elements FILE",
+  tolerance as "-t --tolerance AMOUNT",
+  skip as "--skip"
 }
 
 const exit_cut_short: u8 = 1
@@ -42,6 +49,7 @@ fn main() -> u8 {
     table,
     mass: options.mass,
     tolerance: options.tolerance,
+    checks: Checks { skipped: options.skip, min_dbe: options.min_dbe, max_dbe: options.max_dbe },
     budget: Budget { formulas: options.max_formulas, steps: options.max_steps },
   }
 

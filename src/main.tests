@@ -18,34 +18,60 @@ fn expect_refusal(arguments: Str, message: Str) {
   expect run_command(arguments) == CommandResult { exit_code: 2, stderr: "formulas: {message}\n" }
 }
 
-test "lists the formulas that fit, closest first" with scenarios {
-  with_tool(() => expect_output("194.0804 -t 2ppm", 0, """
-    Mass 194.0804 Da, within 2 ppm: 3 formulas found.
+test "lists the formulas that fit, closest first, and explains each rejection" with scenarios {
+  with_tool(() => expect_output("194.0804 -t 3ppm", 0, """
+    Mass 194.0804 Da, within 3 ppm: 2 formulas kept, 2 rejected.
 
-    Rank  Formula           Mass  Error/ppm
-       1  C8H10N4O2   194.080376      +0.13
-       2  C4H21NOPS2  194.080219      +0.93
-       3  C4H13N5O2P  194.080687      -1.48
+    Rank  Formula          Mass  Error/ppm  DBE
+       1  C8H10N4O2  194.080376      +0.13    6
+       2  C8H18OS2   194.079908      +2.54    0
+
+    Rejected          Mass  Error/ppm  Why
+    C4H21NOPS2  194.080219      +0.93  parity: the valences add up to 49, which is odd
+                                       connected: 30 atoms need 29 bonds but can form 24
+    C4H13N5O2P  194.080687      -1.48  parity: the valences add up to 51, which is odd
     """))
+}
+
+test "the user chooses the bonding checks" with scenarios {
+  with_tool(() => {
+    expect_output("194.0804 -t 3ppm --skip parity --skip connected --min-dbe 1 --max-dbe 5", 0, """
+      Mass 194.0804 Da, within 3 ppm: 1 formula kept, 3 rejected.
+
+      Rank  Formula           Mass  Error/ppm  DBE
+         1  C4H13N5O2P  194.080687      -1.48  1.5
+
+      Rejected          Mass  Error/ppm  Why
+      C8H10N4O2   194.080376      +0.13  max-dbe: 6 is above 5
+      C4H21NOPS2  194.080219      +0.93  min-dbe: -4.5 is below 1
+      C8H18OS2    194.079908      +2.54  min-dbe: 0 is below 1
+      """)
+    expect_output("14.01565 -t 1ppm", 0, """
+      Mass 14.01565 Da, within 1 ppm: 0 formulas kept, 1 rejected.
+
+      Rejected       Mass  Error/ppm  Why
+      CH2       14.015650       0.00  partners: one atom has valence 4 and the rest add up to 2
+      """)
+  })
 }
 
 test "says so if nothing fits" with scenarios {
   with_tool(() => {
-    expect_output("12.5 -t 0.1Da", 0, "Mass 12.5 Da, within 0.1 Da: 0 formulas found.")
+    expect_output("12.5 -t 0.1Da", 0, "Mass 12.5 Da, within 0.1 Da: 0 formulas kept, 0 rejected.")
   })
 }
 
 test "says so if the search was cut short" with scenarios {
   with_tool(() => {
     expect_output("194.0804 -t 2ppm --max-formulas 1", 1, """
-      Mass 194.0804 Da, within 2 ppm: 1 formula found.
+      Mass 194.0804 Da, within 2 ppm: 1 formula kept, 0 rejected.
       CUT SHORT at --max-formulas 1: better formulas may be missing.
 
-      Rank  Formula          Mass  Error/ppm
-         1  C8H10N4O2  194.080376      +0.13
+      Rank  Formula          Mass  Error/ppm  DBE
+         1  C8H10N4O2  194.080376      +0.13    6
       """)
     expect_output("194.0804 -t 2ppm --max-steps 3", 1, """
-      Mass 194.0804 Da, within 2 ppm: 0 formulas found.
+      Mass 194.0804 Da, within 2 ppm: 0 formulas kept, 0 rejected.
       CUT SHORT at --max-steps 3: better formulas may be missing.
       """)
   })
@@ -56,6 +82,10 @@ test "bad input is refused" with scenarios {
     write_file("bad.csv", "symbol,mass,valence,min,max\nC,12,4,5,1\n")
     expect_refusal("16 -t 5ppm -e bad.csv", "bad.csv: min is above max, on line 2")
     expect_refusal("16 -t 5ppm -e missing.csv", "missing.csv: no such file or folder")
+    expect_refusal(
+      "16 -t 5ppm -e chnops.csv --min-dbe 3 --max-dbe 2",
+      "--min-dbe is above --max-dbe (see --help)",
+    )
     expect_refusal(
       "0 -t 5ppm -e chnops.csv",
       "MASS: must be above 0 and at most 1,000,000 (see --help)",

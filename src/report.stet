@@ -1,6 +1,7 @@
 // Puts an answer into words and tables. Numbers are only ever rounded here, to be shown.
 import unicode
 import ./analysis { Answer, Candidate, Question }
+import ./bonding { Bonds, Fault }
 import ./masses { Daltons, Mass, Units, exact_text }
 import ./search { Budget, Cutoff }
 
@@ -8,13 +9,15 @@ type ShownMass = Decimal(6)
 
 pub fn write(question: Question, answer: Answer) -> Text {
   var sections: List<Text> = [summary(question, answer)]
-  if not answer.candidates.is_empty() { sections.push(ranking(question, answer.candidates)) }
+  if not answer.ranked.is_empty() { sections.push(ranking(question, answer.ranked)) }
+  if not answer.rejected.is_empty() { sections.push(rejections(question, answer.rejected)) }
   sections.join("\n")
 }
 
 fn summary(question: Question, answer: Answer) -> Text {
   var text = "Mass {exact_text(question.mass)} Da, within {question.tolerance}: "
-  text.add("{answer.candidates.size.with_noun("formula", "formulas")} found.\n")
+  text.add("{answer.ranked.size.with_noun("formula", "formulas")} kept, ")
+  text.add("{answer.rejected.size.with_commas()} rejected.\n")
   if answer.cutoff is some(cutoff) {
     text.add("CUT SHORT {cutoff_text(cutoff, question.budget)}: better formulas may be missing.\n")
   }
@@ -30,17 +33,58 @@ fn cutoff_text(cutoff: Cutoff, budget: Budget) -> Text {
 }
 
 fn ranking(question: Question, candidates: [Candidate]) -> Text {
-  var rows: List<List<Text>> = [["Rank", "Formula", "Mass", "Error/ppm"]]
+  var rows: List<List<Text>> = [["Rank", "Formula", "Mass", "Error/ppm", "DBE"]]
   for index, candidate in candidates {
     rows.push([
       "{index + 1}",
       candidate.name,
       mass_text(candidate.units),
       error_text(question.mass, candidate.units),
+      halved(candidate.bonds.spare_ends()),
     ])
   }
 
-  unicode.format_table(rows, [:right, :left, :right, :right])
+  unicode.format_table(rows, [:right, :left, :right, :right, :right])
+}
+
+fn rejections(question: Question, candidates: [Candidate]) -> Text {
+  var rows: List<List<Text>> = [["Rejected", "Mass", "Error/ppm", "Why"]]
+  for candidate in candidates {
+    // Each reason has a line, and only the first of them names the formula.
+    var row: List<Text> = [
+      candidate.name,
+      mass_text(candidate.units),
+      error_text(question.mass, candidate.units),
+    ]
+
+    for fault in candidate.faults {
+      row.push(fault_text(fault, candidate.bonds))
+      rows.push(replace(edit row, ["", "", ""]))
+    }
+  }
+
+  unicode.format_table(rows, [:left, :right, :right, :left])
+}
+
+// Starts with the name of the rule or the option, so that the user knows what to change.
+fn fault_text(fault: Fault, bonds: Bonds) -> Text {
+  match fault {
+    :breaks(:parity) => "parity: the valences add up to {bonds.ends}, which is odd"
+    :breaks(:connected) =>
+      "connected: {bonds.atoms} atoms need {bonds.atoms - 1} bonds but can form {bonds.ends / 2}"
+    :breaks(:partners) => {
+      others = bonds.ends - bonds.top_valence
+      "partners: one atom has valence {bonds.top_valence} and the rest add up to {others}"
+    }
+    :dbe_below(least) => "min-dbe: {halved(bonds.spare_ends())} is below {least}"
+    :dbe_above(most) => "max-dbe: {halved(bonds.spare_ends())} is above {most}"
+  }
+}
+
+fn halved(number: Int) -> Text {
+  sign = if number < 0 { "-" } else { "" }
+  half = if number % 2 == 0 { "" } else { ".5" }
+  "{sign}{number.abs() / 2}{half}"
 }
 
 fn mass_text(units: Units) -> Text {
