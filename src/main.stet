@@ -11,8 +11,10 @@ import ./search { Budget }
 // Finds the formulas that could have a measured mass. Masses are neutral, and in daltons.
 data Options {
   mass: Mass,  // the mass of the whole molecule
+  fragments: List<Mass>,  // the masses of its fragments
   elements: cli.File,  // a CSV table with the columns symbol, mass, valence, min and max
   tolerance: Tolerance,  // how far off a mass may be, as in 5ppm or 0.002Da
+  fragment_tolerance: Tolerance?,  // the same for fragments, if theirs is different
   skip: List<Rule>,  // turn a bonding check off
   min_dbe: u32?,  // reject formulas with fewer rings and double bonds
   max_dbe: u32?,  // reject formulas with more rings and double bonds
@@ -22,8 +24,10 @@ data Options {
 
 Options is cli.Cli {
   mass as "MASS",
+  fragments as "FRAGMENT",
   elements as "-e --elements FILE",
   tolerance as "-t --tolerance AMOUNT",
+  fragment_tolerance as "--fragment-tolerance AMOUNT",
   skip as "--skip"
 }
 
@@ -49,6 +53,8 @@ fn main() -> u8 {
     table,
     mass: options.mass,
     tolerance: options.tolerance,
+    fragment_masses: Set.of(options.fragments).keys(),  // A repeated mass counts once.
+    fragment_tolerance: options.fragment_tolerance else options.tolerance,
     checks: Checks { skipped: options.skip, min_dbe: options.min_dbe, max_dbe: options.max_dbe },
     budget: Budget { formulas: options.max_formulas, steps: options.max_steps },
   }
@@ -58,5 +64,5 @@ fn main() -> u8 {
     return complain(exit_output_lost, "the output is incomplete: {e.text()}")
   }
 
-  if answer.cutoff is none { 0 } else { exit_cut_short }
+  if answer.is_complete() { 0 } else { exit_cut_short }
 }

@@ -77,6 +77,36 @@ test "says so if the search was cut short" with scenarios {
   })
 }
 
+test "fragments outrank a closer mass, and one that's repeated counts once" with scenarios {
+  with_tool(() => expect_output("194.08 137.0589 109.064 50.5 137.05890 -t 3ppm", 0, """
+    Mass 194.08 Da, within 3 ppm: 2 formulas kept, 1 rejected.
+    Fragment 137.0589 Da, within 3 ppm: 3 formulas.
+    Fragment 109.064 Da, within 3 ppm: 2 formulas.
+    Fragment 50.5 Da, within 3 ppm: 0 formulas.
+
+    Rank  Formula          Mass  Error/ppm  DBE  Fragments  137.0589  109.064  50.5
+       1  C8H10N4O2  194.080376      -1.94    6  2 of 3     C6H7N3O   C5H7N3   -
+       2  C8H18OS2   194.079908      +0.48    0  0 of 3     -         -        -
+
+    Rejected          Mass  Error/ppm  Why
+    C4H21NOPS2  194.080219      -1.13  parity: the valences add up to 49, which is odd
+                                       connected: 30 atoms need 29 bonds but can form 24
+    """))
+}
+
+test "says so if the search for a fragment was cut short" with scenarios {
+  with_tool(() => {
+    expect_output("194.08 137.0589 -t 1ppm --fragment-tolerance 0.01Da --max-formulas 4", 1, """
+      Mass 194.08 Da, within 1 ppm: 1 formula kept, 0 rejected.
+      Fragment 137.0589 Da, within 0.01 Da: 4 formulas.
+      CUT SHORT at --max-formulas 4: a formula marked ? may contain this fragment.
+
+      Rank  Formula         Mass  Error/ppm  DBE  Fragments  137.0589
+         1  C8H18OS2  194.079908      +0.48    0  0 of 1     ?
+      """)
+  })
+}
+
 test "bad input is refused" with scenarios {
   with_tool(() => {
     write_file("bad.csv", "symbol,mass,valence,min,max\nC,12,4,5,1\n")

@@ -2,6 +2,8 @@
 import unicode
 import ./analysis { Answer, Candidate, Question }
 import ./bonding { Bonds, Fault }
+import ./formulas
+import ./fragments { Fragment, Support }
 import ./masses { Daltons, Mass, Units, exact_text }
 import ./search { Budget, Cutoff }
 
@@ -22,6 +24,19 @@ fn summary(question: Question, answer: Answer) -> Text {
     text.add("CUT SHORT {cutoff_text(cutoff, question.budget)}: better formulas may be missing.\n")
   }
 
+  for fragment in answer.fragments { text.add(fragment_summary(question, fragment)) }
+
+  text
+}
+
+fn fragment_summary(question: Question, fragment: Fragment) -> Text {
+  var text = "Fragment {exact_text(fragment.mass)} Da, within {question.fragment_tolerance}: "
+  text.add("{fragment.pieces.size.with_noun("formula", "formulas")}.\n")
+  if fragment.cutoff is some(cutoff) {
+    text.add("CUT SHORT {cutoff_text(cutoff, question.budget)}: ")
+    text.add("a formula marked ? may contain this fragment.\n")
+  }
+
   text
 }
 
@@ -33,18 +48,35 @@ fn cutoff_text(cutoff: Cutoff, budget: Budget) -> Text {
 }
 
 fn ranking(question: Question, candidates: [Candidate]) -> Text {
-  var rows: List<List<Text>> = [["Rank", "Formula", "Mass", "Error/ppm", "DBE"]]
+  has_fragments = not question.fragment_masses.is_empty()
+  var header: List<Text> = ["Rank", "Formula", "Mass", "Error/ppm", "DBE"]
+  if has_fragments { header.push("Fragments") }
+  for mass in question.fragment_masses { header.push(exact_text(mass)) }
+
+  var rows: List<List<Text>> = [header]
   for index, candidate in candidates {
-    rows.push([
+    var row: List<Text> = [
       "{index + 1}",
       candidate.name,
       mass_text(candidate.units),
       error_text(question.mass, candidate.units),
       halved(candidate.bonds.spare_ends()),
-    ])
+    ]
+
+    if has_fragments { row.push("{candidate.score()} of {candidate.supports.size}") }
+    for support in candidate.supports { row.push(support_text(question, support)) }
+    rows.push(row)
   }
 
   unicode.format_table(rows, [:right, :left, :right, :right, :right])
+}
+
+fn support_text(question: Question, support: Support) -> Text {
+  match support {
+    :contains(piece) => formulas.name(question.table, piece)
+    :lacks => "-"
+    :unknown => "?"
+  }
 }
 
 fn rejections(question: Question, candidates: [Candidate]) -> Text {
