@@ -1,6 +1,6 @@
 // Answers the user's question: finds the formulas, checks them and ranks them.
 import ./bonding { Bonds, Checks, Fault }
-import ./elements { Element }
+import ./elements { Count, Element }
 import ./formulas { Formula }
 import ./fragments { Fragment, Support }
 import ./masses { Mass, Tolerance, Units }
@@ -13,8 +13,15 @@ pub data Question {
   fragment_masses: List<Mass>,
   fragment_tolerance: Tolerance,
   checks: Checks,
+  min_fragments: Size,
   budget: Budget,
 }
+
+// A list of supports has one for each fragment.
+pub type Verdict =
+  | kept(List<Support>)
+  | too_few_fragments(List<Support>)
+  | badly_bonded(List<Fault>)
 
 pub data Candidate {
   formula: Formula,
@@ -22,13 +29,16 @@ pub data Candidate {
   units: Units,
   distance: Units,  // from the measured mass
   bonds: Bonds,
-  supports: List<Support>,  // one for each fragment
-  faults: List<Fault>,
+  verdict: Verdict,
 }
 
-pub fn Candidate.score(self) -> Int { @supports.count(support => support is :contains(_)) }
-
-fn Candidate.is_rejected(self) -> Bool { not @faults.is_empty() }
+// The number of fragments that support the formula.
+pub fn Candidate.score(self) -> Int {
+  match @verdict {
+    :kept(supports) | :too_few_fragments(supports) => supports.count(one => one is :contains(_))
+    :badly_bonded(_) => 0
+  }
+}
 
 // The ranked and the rejected formulas are each in order, best first.
 pub data Answer {
@@ -52,8 +62,8 @@ pub fn analyze(question: Question) -> Answer {
   var candidates = outcome.matches.map(found => assess(question, decomposed, found))
   candidates.sort_by(candidate => (-candidate.score(), candidate.distance, candidate.name[..]))
   Answer {
-    ranked: candidates.filter(candidate => not candidate.is_rejected()),
-    rejected: candidates.filter(candidate => candidate.is_rejected()),
+    ranked: candidates.filter(candidate => candidate.verdict is :kept(_)),
+    rejected: candidates.filter(candidate => candidate.verdict is not :kept(_)),
     cutoff: outcome.cutoff,
     fragments: decomposed,
   }
@@ -67,7 +77,17 @@ fn assess(question: Question, decomposed: [Fragment], found: Match) -> Candidate
     units: found.units,
     distance: (found.units - question.mass.units).abs(),
     bonds,
-    supports: decomposed.map(fragment => fragment.support(found.formula)),
-    faults: bonding.faults(bonds, question.checks),
+    verdict: judge(question, decomposed, found.formula, bonds),
   }
+}
+
+fn judge(question: Question, decomposed: [Fragment], formula: [Count], bonds: Bonds) -> Verdict {
+  // Most formulas end here, which saves trying every piece of every fragment on them.
+  faults = bonding.faults(bonds, question.checks)
+  if not faults.is_empty() { return :badly_bonded(faults) }
+
+  // A fragment whose search was cut short gets the benefit of the doubt.
+  supports = decomposed.map(fragment => fragment.support(formula))
+  possible = supports.count(support => support is not :lacks)
+  if possible < question.min_fragments { :too_few_fragments(supports) } else { :kept(supports) }
 }

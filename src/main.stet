@@ -18,6 +18,7 @@ data Options {
   skip: List<Rule>,  // turn a bonding check off
   min_dbe: u32?,  // reject formulas with fewer rings and double bonds
   max_dbe: u32?,  // reject formulas with more rings and double bonds
+  min_fragments: Size = 0,  // reject formulas that contain fewer of the fragments
   max_formulas: Size = 100_000,  // cut a search short if it finds more than this
   max_steps: Size = 1_000_000_000,  // cut a search short after trying this many atom counts
 } where (min_dbe else 0) <= (max_dbe else u32.max_value()), "--min-dbe is above --max-dbe"
@@ -41,6 +42,11 @@ fn complain(exit_code: u8, message: Str) -> u8 {
 
 fn main() -> u8 {
   options = cli.read<Options>("formulas") catch e { return cli.report(e) }
+  fragment_masses = Set.of(options.fragments).keys()  // A repeated mass counts once.
+  if options.min_fragments > fragment_masses.size {
+    return cli.report(cli.invalid("formulas", "--min-fragments is above the number of fragments"))
+  }
+
   text = io.read_text(options.elements.path()) catch e {
     return complain(exit_bad_input, e.unquoted())
   }
@@ -53,9 +59,10 @@ fn main() -> u8 {
     table,
     mass: options.mass,
     tolerance: options.tolerance,
-    fragment_masses: Set.of(options.fragments).keys(),  // A repeated mass counts once.
+    fragment_masses,
     fragment_tolerance: options.fragment_tolerance else options.tolerance,
     checks: Checks { skipped: options.skip, min_dbe: options.min_dbe, max_dbe: options.max_dbe },
+    min_fragments: options.min_fragments,
     budget: Budget { formulas: options.max_formulas, steps: options.max_steps },
   }
 

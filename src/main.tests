@@ -94,9 +94,10 @@ test "fragments outrank a closer mass, and one that's repeated counts once" with
     """))
 }
 
-test "says so if the search for a fragment was cut short" with scenarios {
+test "a fragment whose search was cut short is reported, and rejects nothing" with scenarios {
   with_tool(() => {
-    expect_output("194.08 137.0589 -t 1ppm --fragment-tolerance 0.01Da --max-formulas 4", 1, """
+    options = "--fragment-tolerance 0.01Da --max-formulas 4 --min-fragments {each(0, 1)}"
+    expect_output("194.08 137.0589 -t 1ppm {options}", 1, """
       Mass 194.08 Da, within 1 ppm: 1 formula kept, 0 rejected.
       Fragment 137.0589 Da, within 0.01 Da: 4 formulas.
       CUT SHORT at --max-formulas 4: a formula marked ? may contain this fragment.
@@ -107,6 +108,26 @@ test "says so if the search for a fragment was cut short" with scenarios {
   })
 }
 
+test "a formula with too few fragments is rejected, with what it lacks" with scenarios {
+  with_tool(() => expect_output("194.08 137.0589 109.064 50.5 -t 3ppm --min-fragments 2", 0, """
+    Mass 194.08 Da, within 3 ppm: 1 formula kept, 2 rejected.
+    Fragment 137.0589 Da, within 3 ppm: 3 formulas.
+    Fragment 109.064 Da, within 3 ppm: 2 formulas.
+    Fragment 50.5 Da, within 3 ppm: 0 formulas.
+
+    Rank  Formula          Mass  Error/ppm  DBE  Fragments  137.0589  109.064  50.5
+       1  C8H10N4O2  194.080376      -1.94    6  2 of 3     C6H7N3O   C5H7N3   -
+
+    Rejected          Mass  Error/ppm  Why
+    C8H18OS2    194.079908      +0.48  min-fragments: has 0 of the 2 required
+                                         lacks 137.0589: its closest formula, C6H7N3O, needs 3 more N
+                                         lacks 109.064: its closest formula, C5H7N3, needs 3 more N
+                                         lacks 50.5: no formula has that mass
+    C4H21NOPS2  194.080219      -1.13  parity: the valences add up to 49, which is odd
+                                       connected: 30 atoms need 29 bonds but can form 24
+    """))
+}
+
 test "bad input is refused" with scenarios {
   with_tool(() => {
     write_file("bad.csv", "symbol,mass,valence,min,max\nC,12,4,5,1\n")
@@ -115,6 +136,10 @@ test "bad input is refused" with scenarios {
     expect_refusal(
       "16 -t 5ppm -e chnops.csv --min-dbe 3 --max-dbe 2",
       "--min-dbe is above --max-dbe (see --help)",
+    )
+    expect_refusal(
+      "16 12 12.0 -t 5ppm -e chnops.csv --min-fragments 2",
+      "--min-fragments is above the number of fragments (see --help)",
     )
     expect_refusal(
       "0 -t 5ppm -e chnops.csv",

@@ -12,7 +12,7 @@ type ShownMass = Decimal(6)
 pub fn write(question: Question, answer: Answer) -> Text {
   var sections: List<Text> = [summary(question, answer)]
   if not answer.ranked.is_empty() { sections.push(ranking(question, answer.ranked)) }
-  if not answer.rejected.is_empty() { sections.push(rejections(question, answer.rejected)) }
+  if not answer.rejected.is_empty() { sections.push(rejections(question, answer)) }
   sections.join("\n")
 }
 
@@ -63,8 +63,9 @@ fn ranking(question: Question, candidates: [Candidate]) -> Text {
       halved(candidate.bonds.spare_ends()),
     ]
 
-    if has_fragments { row.push("{candidate.score()} of {candidate.supports.size}") }
-    for support in candidate.supports { row.push(support_text(question, support)) }
+    :kept(supports) = candidate.verdict else panic("only kept formulas are ranked")
+    if has_fragments { row.push("{candidate.score()} of {supports.size}") }
+    for support in supports { row.push(support_text(question, support)) }
     rows.push(row)
   }
 
@@ -79,9 +80,9 @@ fn support_text(question: Question, support: Support) -> Text {
   }
 }
 
-fn rejections(question: Question, candidates: [Candidate]) -> Text {
+fn rejections(question: Question, answer: Answer) -> Text {
   var rows: List<List<Text>> = [["Rejected", "Mass", "Error/ppm", "Why"]]
-  for candidate in candidates {
+  for candidate in answer.rejected {
     // Each reason has a line, and only the first of them names the formula.
     var row: List<Text> = [
       candidate.name,
@@ -89,8 +90,8 @@ fn rejections(question: Question, candidates: [Candidate]) -> Text {
       error_text(question.mass, candidate.units),
     ]
 
-    for fault in candidate.faults {
-      row.push(fault_text(fault, candidate.bonds))
+    for reason in reasons(question, answer.fragments, candidate) {
+      row.push(reason)
       rows.push(replace(edit row, ["", "", ""]))
     }
   }
@@ -98,7 +99,39 @@ fn rejections(question: Question, candidates: [Candidate]) -> Text {
   unicode.format_table(rows, [:left, :right, :right, :left])
 }
 
-// Starts with the name of the rule or the option, so that the user knows what to change.
+// A reason starts with the name of a rule or an option, so that the user knows what to change.
+fn reasons(question: Question, decomposed: [Fragment], candidate: Candidate) -> List<Text> {
+  match candidate.verdict {
+    :kept(_) => []
+    :badly_bonded(faults) => faults.map(fault => fault_text(fault, candidate.bonds))
+    :too_few_fragments(supports) => {
+      var lines: List<Text> = [
+        "min-fragments: has {candidate.score()} of the {question.min_fragments} required",
+      ]
+
+      for i, fragment in decomposed {
+        if supports[i] is :lacks { lines.push(lack_text(question, fragment, candidate)) }
+      }
+
+      lines
+    }
+  }
+}
+
+fn lack_text(question: Question, fragment: Fragment, candidate: Candidate) -> Text {
+  start = "  lacks {exact_text(fragment.mass)}"
+  closest = fragment.pieces.first() else return "{start}: no formula has that mass"
+  var needs = List<Text>()
+  for i, count in closest.formula {
+    if count > candidate.formula[i] {
+      needs.push("{count - candidate.formula[i]} more {question.table[i].symbol}")
+    }
+  }
+
+  name = formulas.name(question.table, closest.formula)
+  "{start}: its closest formula, {name}, needs {needs.join(", ")}"
+}
+
 fn fault_text(fault: Fault, bonds: Bonds) -> Text {
   match fault {
     :breaks(:parity) => "parity: the valences add up to {bonds.ends}, which is odd"
