@@ -1,5 +1,60 @@
 #!/bin/sh
-# Runs the built program, $PROGRAM, in an empty folder.
+# Runs the built program, $PROGRAM, on the largest inputs. It starts in an empty folder.
 set -eu
 
-"$PROGRAM" --help | grep -q usage
+# Runs the program, saves what it prints in the file out, and checks its exit code.
+run() {
+  expected=$1
+  shift
+  code=0
+  "$PROGRAM" "$@" > out || code=$?
+  [ "$code" = "$expected" ] || { echo "$*: expected exit code $expected, but got $code"; exit 1; }
+}
+
+has() {
+  grep -qE -- "$1" out || { echo "expected '$1', but got:"; head out; exit 1; }
+}
+
+header=symbol,mass,valence,min,max
+
+cat > ten.csv <<END
+$header
+C,12,4,1,200
+H,1.00782503223,1,0,400
+N,14.00307400443,3,0,30
+O,15.99491461957,2,0,60
+P,30.97376199842,3,0,5
+S,31.9720711744,2,0,5
+F,18.99840316273,1,0,10
+Cl,34.968852682,1,0,5
+Br,78.9183376,1,0,3
+Si,27.97692653465,4,0,3
+END
+
+# Rutin is found among ten elements, with all three of its fragments.
+run 0 610.153385 464.095476 302.042653 152.010959 -e ten.csv -t 1ppm
+has ' C27H30O16 .* 3 of 3 +C21H20O12 +C15H10O7 +C7H4O4$'
+
+# A search with millions of answers stops at the default limit.
+run 1 2000.5 -e ten.csv -t 5ppm
+has '^CUT SHORT at --max-formulas 100000'
+
+# The largest mass, tolerance, count and valence, with the lightest and heaviest atoms.
+printf '%s\n' $header A,0.000000000001,255,0,1000000000 B,1000000,255,0,1000000000 > ends.csv
+run 1 1000000 1000000 0.000000000001 -e ends.csv -t 1000000ppm --max-formulas 1000
+has '^CUT SHORT'
+run 0 1000000 -e ends.csv -t 0Da --skip parity --skip partners
+has '^ +1 +B +1000000.000000 '
+run 0 0.001 -e ends.csv -t 0Da
+has '^ +1 +A1000000000 '
+
+# Every symbol there can be. The masses are even and the total is odd, so the steps run out.
+awk -v header=$header 'BEGIN {
+  print header
+  for (i = 0; i < 702; i++) {
+    symbol = sprintf("%c", 65 + i % 26) (i < 26 ? "" : sprintf("%c", 96 + int(i / 26)))
+    printf "%s,%d.%011d2,2,0,1000000000\n", symbol, i + 1, i * 2000003
+  }
+}' > all.csv
+run 1 5000.001000000001 -e all.csv -t 0Da --max-steps 100000000
+has '^CUT SHORT at --max-steps'
