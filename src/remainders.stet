@@ -18,13 +18,46 @@ pub type RemainderTable { slot_width: SlotWidth, least: List<Least>, pub readonl
 
 fn slot_of(total: Units, slot_width: SlotWidth) -> Int { total / slot_width % slot_count }
 
+pub spec fn RemainderTable.admits(self, total: Int) -> Bool {
+  opaque
+  0 <= total <= @most and @least[total / @slot_width % slot_count] <= total
+}
+
+// Whether `after` admits each total of `before` plus some atoms of the element, up to `limit`.
+pub spec fn covers(
+  after: RemainderTable,
+  before: RemainderTable,
+  element: Element,
+  last_count: Int,
+  limit: Int,
+) -> Bool {
+  every total: Units {
+    every count in element.min..=last_count {
+      if before.admits(total) and total + count * element.mass.units <= limit {
+        after.admits(total + count * element.mass.units)
+      }
+    }
+  }
+}
+
 pub fn RemainderTable.allows(self, total: Units) -> Bool {
+  claim result == @admits(total)
+
   @least[slot_of(total, @slot_width)] <= total <= @most
 }
 
 // Returns a table for each element. It allows each total that the elements before that one can
 // come close enough to, which is from below and by no more than the window's width.
 pub fn build(elements: [Element], window: Window) -> List<RemainderTable> {
+  claim result.size == elements.size
+  claim if result.size > 0 {
+    every gap in 0..=window.high - window.low { result[0].admits(gap) }
+  }
+
+  claim every at in 1..result.size {
+    covers(result[at], result[at - 1], elements[at - 1], elements[at - 1].max, window.high)
+  }
+
   first = elements.first() else return []
 
   // The slots go round once in very nearly the first element's mass. Only speed depends on that.
@@ -41,6 +74,8 @@ pub fn build(elements: [Element], window: Window) -> List<RemainderTable> {
 
 // Returns a table that allows the totals from 0 to `most`.
 fn up_to(most: Units, slot_width: SlotWidth) -> RemainderTable {
+  claim every total in 0..=most { result.admits(total) }
+
   last_slot = most / slot_width
   least: List<Least> =
     List.filled_by(slot_count, slot => if slot <= last_slot { 0 } else { unreachable })
@@ -49,6 +84,8 @@ fn up_to(most: Units, slot_width: SlotWidth) -> RemainderTable {
 
 // Adds each number of the element's atoms that's within its limits and weighs at most `limit`.
 fn RemainderTable.with_element(self, element: Element, limit: Units) -> RemainderTable {
+  claim covers(result, self, element, element.max, limit)
+
   mass = element.mass.units
   last = min(element.max, limit / mass)
   if last < element.min {
@@ -58,6 +95,9 @@ fn RemainderTable.with_element(self, element: Element, limit: Units) -> Remainde
   // Each pass doubles the number of counts that the table covers.
   var table = @shifted(element.min * mass), covered = Int(element.min)
   while covered < last {
+    invariant element.min <= covered <= last and table.slot_width == @slot_width
+    invariant covers(table, self, element, covered, limit)
+
     batch = min(covered - element.min + 1, last - covered)
     table = table.merged(table.shifted(batch * mass))
     covered += batch
@@ -68,6 +108,11 @@ fn RemainderTable.with_element(self, element: Element, limit: Units) -> Remainde
 
 // Adds `mass` to each total.
 fn RemainderTable.shifted(self, mass: Units) -> RemainderTable {
+  claim result.slot_width == @slot_width
+  claim every total: Units {
+    if @admits(total) and total + mass <= max_units { result.admits(total + mass) }
+  }
+
   turn = slot_count - slot_of(mass, @slot_width)
   least: List<Least> = List.filled_by(slot_count, slot => {
     // A total near the end of its slot is carried one slot further than the others.
@@ -75,12 +120,34 @@ fn RemainderTable.shifted(self, mass: Units) -> RemainderTable {
     min(before + mass, unreachable)
   })
 
+  prove every total: Units {
+    if @admits(total) and total + mass <= max_units {
+      least[(total + mass) / @slot_width % slot_count] <= total + mass
+    }
+  } by {
+    carries_at_most_one(total, mass, @slot_width)
+  }
+
   RemainderTable { slot_width: @slot_width, least, most: min(@most + mass, max_units) }
+}
+
+proof fn carries_at_most_one(a: Int, b: Int, width: Int) {
+  require a >= 0, b >= 0, width >= 1
+
+  spec back = (a + b) / width % slot_count + slot_count - b / width % slot_count
+  claim a / width % slot_count == back % slot_count
+    or a / width % slot_count == (back - 1) % slot_count
+
+  prove 0 <= (a + b) / width - a / width - b / width <= 1
 }
 
 // Allows the totals that either table does.
 fn RemainderTable.merged(self, other: RemainderTable) -> RemainderTable {
   require other.slot_width == @slot_width
+  claim result.slot_width == @slot_width
+  claim every total: Units {
+    if @admits(total) or other.admits(total) { result.admits(total) }
+  }
 
   least: List<Least> = List.filled_by(slot_count, slot => min(@least[slot], other.least[slot]))
   RemainderTable { slot_width: @slot_width, least, most: max(@most, other.most) }
