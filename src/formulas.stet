@@ -1,7 +1,28 @@
 // A formula is a list of counts, with one for each element of a table, in the table's order.
 import ./elements { Count, Element }
+import ./masses { Window }
 
 pub type Formula = List<Count>
+
+// The exact mass, in units, of a formula's atoms of the elements from `start` on.
+pub spec fn units_from(table: [Element], formula: [Count], start: Int) -> Int {
+  decreases table.size - start
+  claim result >= 0
+
+  if start < 0 or start >= table.size or start >= formula.size { return 0 }
+  formula[start] * table[start].mass.units + units_from(table, formula, start + 1)
+}
+
+pub spec fn units_of(table: [Element], formula: [Count]) -> Int { units_from(table, formula, 0) }
+
+pub spec fn is_within_limits(table: [Element], formula: [Count]) -> Bool {
+  formula.size == table.size
+    and every i in 0..table.size { table[i].min <= formula[i] <= table[i].max }
+}
+
+pub spec fn fits(table: [Element], window: Window, formula: [Count]) -> Bool {
+  is_within_limits(table, formula) and window.low <= units_of(table, formula) <= window.high
+}
 
 // Writes a formula in Hill order: C and then H if it has carbon, and the rest alphabetically.
 pub fn name(table: [Element], formula: [Count]) -> Text {

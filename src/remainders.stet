@@ -46,17 +46,20 @@ pub fn RemainderTable.allows(self, total: Units) -> Bool {
   @least[slot_of(total, @slot_width)] <= total <= @most
 }
 
+pub spec fn are_tables_for(tables: [RemainderTable], elements: [Element], window: Window) -> Bool {
+  tables.size == elements.size
+    and (if tables.size > 0 {
+      every gap in 0..=window.high - window.low { tables[0].admits(gap) }
+    })
+    and every at in 1..tables.size {
+      covers(tables[at], tables[at - 1], elements[at - 1], elements[at - 1].max, window.high)
+    }
+}
+
 // Returns a table for each element. It allows each total that the elements before that one can
 // come close enough to, which is from below and by no more than the window's width.
 pub fn build(elements: [Element], window: Window) -> List<RemainderTable> {
-  claim result.size == elements.size
-  claim if result.size > 0 {
-    every gap in 0..=window.high - window.low { result[0].admits(gap) }
-  }
-
-  claim every at in 1..result.size {
-    covers(result[at], result[at - 1], elements[at - 1], elements[at - 1].max, window.high)
-  }
+  claim are_tables_for(result, elements, window)
 
   first = elements.first() else return []
 

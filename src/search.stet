@@ -1,8 +1,10 @@
 // Finds the counts of atoms whose mass is in a window.
+part proofs/search
+
 import ./elements { Count, Element }
-import ./formulas { Formula }
+import ./formulas { Formula, fits, units_from, units_of }
 import ./masses { Units, Window }
-import ./remainders { RemainderTable }
+import ./remainders { RemainderTable, covers }
 
 // How much one search may do. A step tries one count of one element.
 pub data Budget { formulas: Size, steps: Size }
@@ -16,8 +18,36 @@ data Plan { table: [Element], remainders: List<RemainderTable>, window: Window, 
 
 type Search { counts: Formula, matches: List<Match> = [], steps: Size = 0 }
 
+pub spec fn lists(matches: [Match], formula: [Count]) -> Bool {
+  any found in matches { found.formula == formula }
+}
+
+pub spec fn all_fit(table: [Element], window: Window, matches: [Match]) -> Bool {
+  every found in matches {
+    fits(table, window, found.formula) and found.units == units_of(table, found.formula)
+  }
+}
+
+pub spec fn has_no_repeats(matches: [Match]) -> Bool {
+  every i in 0..matches.size {
+    every j in 0..i { matches[i].formula != matches[j].formula }
+  }
+}
+
 pub fn find(table: [Element], window: Window, budget: Budget) -> Outcome {
+  // Every formula that fits is found, unless the search was cut short.
+  claim if result.cutoff is none {
+    every formula: Formula {
+      if fits(table, window, formula) { lists(result.matches, formula) }
+    }
+  }
+
+  claim all_fit(table, window, result.matches)
+  claim has_no_repeats(result.matches)
+  claim if result.cutoff is some(:too_many_formulas) { result.matches.size == budget.formulas }
+
   plan = Plan { table, remainders: remainders.build(table, window), window, budget }
+  proof tables_admit_every_fit(plan)
   var search = Search { counts: List.filled(table.size, 0) }
   cutoff = search.fill(plan, table.size, window.high)
   Outcome { matches: take search.matches, cutoff }
@@ -26,6 +56,16 @@ pub fn find(table: [Element], window: Window, budget: Budget) -> Outcome {
 // Tries the counts of the first `open` elements, last first. The later elements have their counts
 // already, and leave `room` below the top of the window. Returns the reason if it stops early.
 fn Search.fill(edit self, plan: Plan, open: Size, room: Units) -> Cutoff? {
+  proved require is_sound(plan), is_placed(plan, @counts, open, room), is_clean(plan, @matches)
+  proved require every found in @matches { not agree_from(found.formula, @counts, open) }
+  claim is_clean(plan, @matches) and stays_in_branch(self, old self, open)
+  claim if result is some(:too_many_formulas) { @matches.size == plan.budget.formulas }
+  claim if result is none {
+    every formula: Formula {
+      if is_in_branch(plan, formula, old @counts, open) { lists(@matches, formula) }
+    }
+  }
+
   if open == 0 { return @record(plan, plan.window.high - room) }
 
   at = open - 1
@@ -34,13 +74,24 @@ fn Search.fill(edit self, plan: Plan, open: Size, room: Units) -> Cutoff? {
   mass = element.mass.units
   fewest = max(element.min, (room - rest.most).ceil_div(mass))
   most = min(element.max, room / mass)
+  spec start = self
+  proof skips_no_fit(plan, @counts, open, room)
   for count in fewest..most + 1 {
+    invariant is_clean(plan, @matches) and stays_in_branch(self, start, open)
+    invariant every i in start.matches.size..@matches.size { @matches[i].formula[at] < count }
+    invariant every formula: Formula {
+      if is_in_branch(plan, formula, start.counts, open) and formula[at] < count {
+        lists(@matches, formula)
+      }
+    }
+
     if @steps == plan.budget.steps { return :too_many_steps }
     @steps += 1
 
     left = room - count * mass
     if not rest.allows(left) { continue }
     @counts[at] = count
+    proof same_counts_weigh_the_same(plan.table, @counts, start.counts, open)
     if @fill(plan, at, left) is some(cutoff) { return cutoff }
   }
 
