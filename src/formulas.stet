@@ -1,6 +1,6 @@
 // A formula is a list of counts, with one for each element of a table, in the table's order.
 import ./elements { Count, Element }
-import ./masses { Window }
+import ./masses { Mass, Tolerance, Window, is_within_tolerance }
 
 pub type Formula = List<Count>
 
@@ -22,6 +22,11 @@ pub spec fn is_within_limits(table: [Element], formula: [Count]) -> Bool {
 
 pub spec fn fits(table: [Element], window: Window, formula: [Count]) -> Bool {
   is_within_limits(table, formula) and window.low <= units_of(table, formula) <= window.high
+}
+
+// Whether the formula has some atoms, and their exact mass is close enough to the measured one.
+pub spec fn weighs(table: [Element], formula: [Count], mass: Mass, tolerance: Tolerance) -> Bool {
+  units_of(table, formula) > 0 and is_within_tolerance(units_of(table, formula), mass, tolerance)
 }
 
 // Writes a formula in Hill order: C and then H if it has carbon, and the rest alphabetically.
