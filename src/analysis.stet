@@ -1,8 +1,8 @@
 // Answers the user's question: finds the formulas, checks them and ranks them.
-import ./bonding { Bonds, Checks, Fault }
+import ./bonding { Bonds, Checks, Fault, describes, has_fault }
 import ./elements { Count, Element }
-import ./formulas { Formula }
-import ./fragments { Fragment, Support }
+import ./formulas { Formula, is_within_limits, units_of, weighs }
+import ./fragments { Fragment, Support, is_part_of }
 import ./masses { Mass, Tolerance, Units }
 import ./search { Budget, Cutoff, Match }
 
@@ -53,23 +53,58 @@ pub fn Answer.is_complete(self) -> Bool {
 }
 
 pub fn analyze(question: Question) -> Answer {
+  // Every formula within the limits and the tolerance is there, unless the search was cut short.
+  claim if result.cutoff is none {
+    every formula: Formula {
+      if question.is_met_by(formula) {
+        (any one in result.ranked { one.formula == formula })
+          or any one in result.rejected { one.formula == formula }
+      }
+    }
+  }
+
+  claim are_decomposed(question, result.fragments)
+  claim every one in result.ranked {
+    is_right(question, result.fragments, one) and one.verdict is :kept(_)
+  }
+
+  claim every one in result.rejected {
+    is_right(question, result.fragments, one) and one.verdict is not :kept(_)
+  }
+
+  claim (result.ranked + result.rejected).all_distinct(one => one.formula)
+  claim is_in_order(result.ranked)
+
   window = masses.window(question.mass, question.tolerance)
   outcome = search.find(question.table, window, question.budget)
   decomposed = question.fragment_masses.map(mass => {
     fragments.decompose(question.table, mass, question.fragment_tolerance, question.budget)
   })
 
-  var candidates = outcome.matches.map(found => assess(question, decomposed, found))
+  candidates = outcome.matches.map(found => assess(question, decomposed, found))
+  spec unranked = candidates
+  prove unranked.all_distinct(one => one.formula)
+  (ranked, rejected) = rank(candidates)
+  proof permutation_distinct(ranked + rejected, unranked, one => one.formula)
+  Answer { ranked, rejected, cutoff: outcome.cutoff, fragments: decomposed }
+}
+
+// Returns the kept formulas and the rejected ones.
+fn rank(take candidates: List<Candidate>) -> (List<Candidate>, List<Candidate>) {
+  claim is_permutation(result.0 + result.1, old candidates) and is_in_order(result.0)
+  claim every one in result.0 { one.verdict is :kept(_) }
+  claim every one in result.1 { one.verdict is not :kept(_) }
+
   candidates.sort_by(candidate => (-candidate.score(), candidate.distance, candidate.name[..]))
-  Answer {
-    ranked: candidates.filter(candidate => candidate.verdict is :kept(_)),
-    rejected: candidates.filter(candidate => candidate.verdict is not :kept(_)),
-    cutoff: outcome.cutoff,
-    fragments: decomposed,
-  }
+  kept = candidates.filter(candidate => candidate.verdict is :kept(_))
+  (kept, candidates.filter(candidate => candidate.verdict is not :kept(_)))
 }
 
 fn assess(question: Question, decomposed: [Fragment], found: Match) -> Candidate {
+  proved require are_decomposed(question, decomposed), question.is_met_by(found.formula)
+  proved require found.units == units_of(question.table, found.formula)
+  claim result.formula == found.formula and is_right(question, decomposed, result)
+
   bonds = bonding.count_bonds(question.table, found.formula)
   Candidate {
     formula: found.formula,
@@ -82,6 +117,9 @@ fn assess(question: Question, decomposed: [Fragment], found: Match) -> Candidate
 }
 
 fn judge(question: Question, decomposed: [Fragment], formula: [Count], bonds: Bonds) -> Verdict {
+  proved require are_decomposed(question, decomposed), is_within_limits(question.table, formula)
+  claim is_fair(question, decomposed, formula, bonds, result)
+
   // Most formulas end here, which saves trying every piece of every fragment on them.
   faults = bonding.faults(bonds, question.checks)
   if not faults.is_empty() { return :badly_bonded(faults) }
@@ -90,4 +128,76 @@ fn judge(question: Question, decomposed: [Fragment], formula: [Count], bonds: Bo
   supports = decomposed.map(fragment => fragment.support(formula))
   possible = supports.count(support => support is not :lacks)
   if possible < question.min_fragments { :too_few_fragments(supports) } else { :kept(supports) }
+}
+
+// The rest of this file defines the terms that the claims use.
+
+pub spec fn Question.is_met_by(self, formula: [Count]) -> Bool {
+  is_within_limits(@table, formula) and weighs(@table, formula, @mass, @tolerance)
+}
+
+// More fragments always rank higher, and then a closer mass does.
+pub spec fn is_in_order(candidates: [Candidate]) -> Bool {
+  every i in 0..candidates.size {
+    every j in 0..i {
+      (higher, lower) = (candidates[j], candidates[i])
+      higher.score() > lower.score()
+        or (higher.score() == lower.score() and higher.distance <= lower.distance)
+    }
+  }
+}
+
+pub spec fn are_decomposed(question: Question, decomposed: [Fragment]) -> Bool {
+  decomposed.size == question.fragment_masses.size and every i, fragment in decomposed {
+    fragment.mass == question.fragment_masses[i]
+      and fragment.is_decomposed(question.table, question.fragment_tolerance)
+  }
+}
+
+pub spec fn is_right(question: Question, decomposed: [Fragment], candidate: Candidate) -> Bool {
+  question.is_met_by(candidate.formula)
+    and candidate.units == units_of(question.table, candidate.formula)
+    and candidate.distance == (candidate.units - question.mass.units).abs()
+    and describes(candidate.bonds, question.table, candidate.formula)
+    and is_fair(question, decomposed, candidate.formula, candidate.bonds, candidate.verdict)
+}
+
+// A formula is rejected just when it fails a check, and the verdict says which.
+pub spec fn is_fair(
+  question: Question,
+  decomposed: [Fragment],
+  formula: [Count],
+  bonds: Bonds,
+  verdict: Verdict,
+) -> Bool {
+  match verdict {
+    :badly_bonded(faults) => faults.size > 0 and every fault: Fault {
+      faults.has(fault) == has_fault(bonds, question.checks, fault)
+    }
+    :kept(supports) | :too_few_fragments(supports) => {
+      possible = supports.count(one => one is not :lacks)
+      (verdict is :kept(_)) == (possible >= question.min_fragments)
+        and (every fault: Fault { not has_fault(bonds, question.checks, fault) })
+        and supports.size == decomposed.size
+        and every i, support in supports { is_true(question, decomposed[i], formula, support) }
+    }
+  }
+}
+
+// A fragment supports a formula only by a part of it, and is lacking only if no part would do.
+pub spec fn is_true(
+  question: Question,
+  fragment: Fragment,
+  formula: [Count],
+  support: Support,
+) -> Bool {
+  tolerance = question.fragment_tolerance
+  match support {
+    :contains(piece) =>
+      is_part_of(piece, formula) and weighs(question.table, piece, fragment.mass, tolerance)
+    :lacks => every piece: Formula {
+      if is_part_of(piece, formula) { not weighs(question.table, piece, fragment.mass, tolerance) }
+    }
+    :unknown => fragment.cutoff is not none
+  }
 }
