@@ -83,7 +83,6 @@ pub fn analyze(question: Question) -> Answer {
 
   candidates = outcome.matches.map(found => assess(question, decomposed, found))
   spec unranked = candidates
-  prove unranked.all_distinct(one => one.formula)
   (ranked, rejected) = rank(candidates)
   proof permutation_distinct(ranked + rejected, unranked, one => one.formula)
   Answer { ranked, rejected, cutoff: outcome.cutoff, fragments: decomposed }

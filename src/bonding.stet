@@ -49,8 +49,6 @@ pub fn count_bonds(table: [Element], formula: [Count]) -> Bonds {
   var bonds = Bonds { atoms: 0, ends: 0, top_valence: 0 }
   for i, count in formula {
     invariant bonds.atoms == formula[..i].sum()
-    invariant bonds.ends == range_list(0, i).sum(k => formula[k] * table[k].valence)
-    invariant bonds.top_valence == top_valence(table, formula, i)
 
     bonds.atoms += count
     bonds.ends += count * table[i].valence

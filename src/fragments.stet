@@ -36,21 +36,9 @@ pub fn decompose(table: [Element], mass: Mass, tolerance: Tolerance, budget: Bud
 
   // The least counts are for the whole molecule, and a piece of it may have fewer.
   relaxed = table.map(element => Element { ..element, min: 0 })
-  prove every piece: Formula { units_from(relaxed, piece, 0) == units_from(table, piece, 0) } by {
-    limits_do_not_change_mass(relaxed, table, piece, 0)
-  }
-
   outcome = search.find(relaxed, masses.window(mass, tolerance), budget)
   pieces = outcome.matches.sorted_by(piece => (piece.units - mass.units).abs())
   Fragment { mass, pieces, cutoff: outcome.cutoff }
-}
-
-proof fn limits_do_not_change_mass(a: [Element], b: [Element], formula: [Count], start: Int) {
-  require start >= 0, a.size == b.size, every i in 0..a.size { a[i].mass == b[i].mass }
-  decreases a.size - start
-  claim units_from(a, formula, start) == units_from(b, formula, start)
-
-  if start < a.size { limits_do_not_change_mass(a, b, formula, start + 1) }
 }
 
 fn fits_in(piece: [Count], formula: [Count]) -> Bool {

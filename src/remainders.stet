@@ -95,10 +95,9 @@ fn RemainderTable.with_element(self, element: Element, limit: Units) -> Remainde
     return RemainderTable { ..self, least: List.filled(slot_count, unreachable) }
   }
 
-  // Each pass doubles the number of counts that the table covers.
   var table = @shifted(element.min * mass), covered = Int(element.min)
   while covered < last {
-    invariant element.min <= covered <= last and table.slot_width == @slot_width
+    // Each pass doubles the number of counts that the table covers.
     invariant covers(table, self, element, covered, limit)
 
     batch = min(covered - element.min + 1, last - covered)

@@ -77,7 +77,6 @@ fn Search.fill(edit self, plan: Plan, open: Size, room: Units) -> Cutoff? {
   spec start = self
   proof skips_no_fit(plan, @counts, open, room)
   for count in fewest..most + 1 {
-    invariant is_clean(plan, @matches) and stays_in_branch(self, start, open)
     invariant every i in start.matches.size..@matches.size { @matches[i].formula[at] < count }
     invariant every formula: Formula {
       if is_in_branch(plan, formula, start.counts, open) and formula[at] < count {

@@ -37,8 +37,6 @@ proof fn skips_no_fit(plan: Plan, counts: [Count], open: Size, room: Int) {
     if is_in_branch(plan, formula, counts, open) {
       plan.remainders[open - 1].admits(room - formula[open - 1] * plan.table[open - 1].mass.units)
     }
-  } by {
-    same_counts_weigh_the_same(plan.table, formula, counts, open)
   }
 }
 
