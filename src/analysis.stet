@@ -139,11 +139,15 @@ pub spec fn Question.is_met_by(self, formula: [Count]) -> Bool {
 pub spec fn is_in_order(candidates: [Candidate]) -> Bool {
   every i in 0..candidates.size {
     every j in 0..i {
-      (higher, lower) = (candidates[j], candidates[i])
-      higher.score() > lower.score()
-        or (higher.score() == lower.score() and higher.distance <= lower.distance)
+      lead = contained(candidates[j]) - contained(candidates[i])
+      lead > 0 or (lead == 0 and candidates[j].distance <= candidates[i].distance)
     }
   }
+}
+
+pub spec fn contained(candidate: Candidate) -> Int {
+  :kept(supports) = candidate.verdict else return 0
+  supports.count(one => one is not :lacks | :unknown)
 }
 
 pub spec fn are_decomposed(question: Question, decomposed: [Fragment]) -> Bool {
