@@ -17,3 +17,19 @@
 4. A fragment supports a formula only if it needs no more of any element than that formula has.
 5. A formula is rejected only for a check that it really fails, and I'm told which.
 6. A formula that contains more of my fragments is never ranked below one that contains fewer.
+
+## Other rules
+- A mass that's exactly on the edge of the tolerance fits.
+- Parts per million are of the measured mass. An error is positive if that's above the formula's mass.
+- A number with too many decimal places is refused, and not rounded. A tolerance in ppm may have 6.
+- Printed masses are rounded to 6 places, and errors to 2.
+- A formula has at least one atom, and is written in Hill order. Ties are ranked by that text.
+- A fragment mass that's given twice counts once.
+- A fragment may have fewer atoms than the table's `min`, and may be the whole molecule.
+- A fragment marked `?` doesn't raise a formula's rank, but does count toward `--min-fragments`.
+- `--min-fragments` above the number of fragments is refused, as is `--min-dbe` above `--max-dbe`.
+- A formula that fails a bonding check is listed with each one that it fails, and isn't tried on fragments.
+- Rejected formulas are in the same order as ranked ones: by fragments, and then by error.
+- A search that's cut short lists the formulas it met first, which have the fewest of the heavy elements.
+- A symbol is a capital and at most one small letter, and may be in the table once. Other columns are
+  ignored, and so are spaces around cells and the case of the headings.
