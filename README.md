@@ -49,8 +49,8 @@ The molecule and each fragment have a search of their own. One that's cut short 
 with `CUT SHORT`. Most runs take under a second. When the molecule and a fragment each have 100,000
 formulas, comparing them takes about 3 seconds, or 40 with the bonding checks off.
 
-It exits with 0 after a complete search (even if nothing fits), 1 if one was cut short, and 2 for bad
-input.
+It exits with 0 after a complete search (even if nothing fits), 1 if one was cut short, 2 for bad input,
+and 3 if the output couldn't be written.
 
 ## What's proved
 These hold for the answer that's worked out from any table, masses and options:
@@ -60,6 +60,7 @@ These hold for the answer that's worked out from any table, masses and options:
 - A fragment supports a formula only by a piece that has the fragment's mass and needs no more of any
   element than the formula has. A formula is said to lack a fragment only if no such piece exists.
 - A formula is rejected just when it fails one of your checks, and it does fail each check that's named.
+  For `--min-fragments`, a fragment marked `?` counts in its favor.
 - A formula that's found to contain more fragments ranks higher, and among equals the closer mass does.
 
 ## What's only tested
