@@ -31,5 +31,6 @@
 - A formula that fails a bonding check is listed with each one that it fails, and isn't tried on fragments.
 - Rejected formulas are in the same order as ranked ones: by fragments, and then by error.
 - A search that's cut short lists the formulas it met first, which have the fewest of the heavy elements.
+- If the report's reader stops early, as `head` does, the exit code is 3 and there's no message.
 - A symbol is a capital and at most one small letter, and may be in the table once. Other columns are
   ignored, and so are spaces around cells and the case of the headings.

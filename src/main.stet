@@ -67,7 +67,8 @@ fn main() -> u8 {
   }
 
   answer = analysis.analyze(question)
-  io.with_stdout(add => add(report.write(question, answer))) catch e {
+  io.write_stdout(report.write(question, answer)) catch e {
+    if e.reason is :closed { return exit_output_lost }  // A reader such as `head` has seen enough.
     return complain(exit_output_lost, "the output is incomplete: {e.text()}")
   }
 

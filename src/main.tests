@@ -1,5 +1,5 @@
 // These tests run the real main on a simulated machine.
-import server/scenarios { CommandResult, run_command, write_file }
+import server/scenarios { CommandResult, run_command, start_command, write_file }
 import ./samples { chnops_csv }
 
 fn with_tool(scene: fn()) {
@@ -126,6 +126,15 @@ test "a formula with too few fragments is rejected, with what it lacks" with sce
     C4H21NOPS2  194.080219      -1.13  parity: the valences add up to 49, which is odd
                                        connected: 30 atoms need 29 bonds but can form 24
     """))
+}
+
+test "exits with 3, and says nothing, if the reader has gone" with scenarios {
+  with_tool(() => {
+    tool = start_command("-e chnops.csv 194.0804 -t 3ppm {each("", "--max-steps 3")}")
+    tool.close_output()
+    expect tool.wait_for_exit(1s) == 3
+    expect tool.stderr() == ""
+  })
 }
 
 test "bad input is refused" with scenarios {
