@@ -25,6 +25,7 @@
 - Printed masses are rounded to 6 places, and errors to 2.
 - A formula has at least one atom, and is written in Hill order. Ties are ranked by that text.
 - A fragment mass that's given twice counts once.
+- Of two pieces that are equally close, the one with fewer of the heavy elements is shown.
 - A fragment may have fewer atoms than the table's `min`, and may be the whole molecule.
 - A fragment marked `?` doesn't raise a formula's rank, but does count toward `--min-fragments`.
 - `--min-fragments` above the number of fragments is refused, as is `--min-dbe` above `--max-dbe`.

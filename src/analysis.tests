@@ -1,4 +1,5 @@
 import ./masses { Daltons }
+import ./model { Case, Row }
 import ./samples { chnops }
 
 const plenty = Budget { formulas: 1 << 40, steps: 1 << 40 }
@@ -29,58 +30,57 @@ expect best_name(302.0427, [152.011, 274.0477, 136.016]) == "C15H10O7"  // querc
 expect best_name(162.1157, [131.0735, 83.0735]) == "C10H14N2"           // nicotine
 expect best_name(305.1991, [136.0524, 169.1467]) == "C18H27NO3"         // capsaicin
 
-// The model's atoms weigh whole daltons, so ties and totals on a window's edge are common.
-const small_csv = "symbol,mass,valence,min,max\nH,1,1,0,8\nC,12,4,1,3\nO,16,2,0,2"
+fn tolerance_of(margin: model.Margin) -> Tolerance { Tolerance.read(margin.text()) else never }
 
-type Whole = Int where 1 <= it <= 80
-type Margin = Int where 0 <= it <= 3
-
-fn weight(h: Int, c: Int, o: Int) -> Int { h + 12 * c + 16 * o }
-
-fn model_contains(h: Int, c: Int, o: Int, fragment: Int, margin: Int) -> Bool {
-  for piece_h in 0..=h {
-    for piece_c in 0..=c {
-      for piece_o in 0..=o {
-        total = weight(piece_h, piece_c, piece_o)
-        if total > 0 and (total - fragment).abs() <= margin { return true }
-      }
-    }
+fn question_of(case: Case) -> Question {
+  Question {
+    table: elements.read_table(case.csv()),
+    mass: Daltons(case.mass),
+    tolerance: tolerance_of(case.margin),
+    fragment_masses: case.peaks.map(peak => Daltons(peak)),
+    fragment_tolerance: tolerance_of(case.fragment_margin else case.margin),
+    checks: Checks {
+      skipped: case.skipped,
+      min_dbe: case.min_dbe.map(dbe => u32(dbe)),
+      max_dbe: case.max_dbe.map(dbe => u32(dbe)),
+    },
+    min_fragments: case.min_fragments,
+    budget: Budget { ..plenty, formulas: case.max_formulas else plenty.formulas },
   }
-
-  false
 }
 
-test "keeps, ranks and rejects what a plain model does" (
-  mass: Whole,
-  peaks: List<Whole>,
-  margin: Margin,
-  min_fragments: Margin,
-) {
-  table = elements.read_table(small_csv)
-  var kept = List<(Int, Int, Text)>(), rejected = List<Text>()
-  for h in 0..=8 {
-    for c in 1..=3 {
-      for o in 0..=2 {
-        distance = (weight(h, c, o) - mass).abs()
-        if distance > margin { continue }
-
-        name = formulas.name(table, [h, c, o])
-        score = peaks.count(peak => model_contains(h, c, o, peak, margin))
-        can_bond = h % 2 == 0 and h <= 2 * c + 2 and (c > 1 or h + 2 * o >= 4)
-        if can_bond and score >= min_fragments {
-          kept.push((-score, distance, name))
-        } else {
-          rejected.push(name)
-        }
+fn expect_rows(question: Question, candidates: [Candidate], rows: [Row]) {
+  expect candidates.map(one => one.name) == rows.map(row => row.molecule.name())
+  for i, candidate in candidates {
+    expect candidate.score() == rows[i].score()
+    expect candidate.distance == (Daltons(rows[i].molecule.mass) - question.mass).abs().units
+    match candidate.verdict {
+      :badly_bonded(faults) => expect faults == rows[i].faults
+      :kept(supports) | :too_few_fragments(supports) => {
+        expect rows[i].faults == []
+        expect rows[i].marks == supports.map(support => match support {
+          :contains(piece) => formulas.name(question.table, piece)
+          :lacks => "-"
+          :unknown => "?"
+        })
       }
     }
   }
+}
 
-  fragment_masses: List<Mass> = peaks.map(peak => Daltons(peak))
-  question = ask(table, Daltons(mass), fragment_masses, :absolute(Daltons(margin)))
-  answer = analyze(Question { ..question, min_fragments })
+fn expect_same_as_model(case: Case) {
+  question = question_of(case)
+  answer = analyze(question)
+  expected = case.expected()
+  expect answer.cutoff == expected.whole.cutoff
+  expect answer.fragments.map(one => (one.pieces.size, one.cutoff))
+    == expected.fragments.map(one => (one.molecules.size, one.cutoff))
   expect answer.is_complete()
-  expect answer.ranked.map(one => (-one.score(), one.distance / Daltons(1).units, one.name))
-    == kept.sorted()
-  expect answer.rejected.map(one => one.name).sorted() == rejected.sorted()
+    == (expected.whole.cutoff is none and expected.fragments.all(one => one.cutoff is none))
+  expect_rows(question, answer.ranked, expected.kept)
+  expect_rows(question, answer.rejected, expected.rejected)
 }
+
+test "keeps, ranks and rejects what a plain model does" (case: Case) { expect_same_as_model(case) }
+
+test "agrees with the model on each mass" { expect_same_as_model(model.busy_case(each(1..=140))) }

@@ -1,0 +1,193 @@
+// A slow, plain model of the program, written from the README and the notes. It weighs every
+// formula, and calls none of the program's code.
+import ./bonding { Fault, Rule }
+import ./search { Cutoff }
+
+// The model's atoms weigh whole daltons, so ties and totals on a window's edge are common.
+pub data Atom { symbol: Text, mass: Int, valence: Int, max: Int }
+
+pub const atoms: List<Atom> = [
+  Atom { symbol: "H", mass: 1, valence: 1, max: 8 },
+  Atom { symbol: "C", mass: 12, valence: 4, max: 3 },
+  Atom { symbol: "N", mass: 14, valence: 3, max: 2 },
+  Atom { symbol: "O", mass: 16, valence: 2, max: 2 },
+  Atom { symbol: "Cl", mass: 35, valence: 1, max: 1 },
+]
+
+pub type Whole = Int where 1 <= it <= 140  // The heaviest formula weighs 139.
+pub type Few = Int where 0 <= it <= 3
+pub type Margin = daltons(Few) | fortieths(Few)  // A fortieth is 25,000 ppm.
+pub type Room = Int where 0 <= it <= 12
+
+// All that a user can choose, apart from --max-steps.
+pub data Case {
+  needs_carbon: Bool,
+  mass: Whole,
+  peaks: List<Whole>,
+  margin: Margin,
+  fragment_margin: Margin?,
+  skipped: List<Rule>,
+  min_dbe: Few?,
+  max_dbe: Few?,
+  min_fragments: Few,
+  max_formulas: Room?,
+}
+
+// Drawn masses lean toward small ones, so tests also try this case on each mass.
+pub fn busy_case(mass: Whole) -> Case {
+  Case {
+    needs_carbon: false,
+    mass,
+    peaks: [15, 28, 43, 50],
+    margin: :daltons(1),
+    fragment_margin: :fortieths(1),
+    skipped: [:parity],
+    min_dbe: none,
+    max_dbe: 3,
+    min_fragments: 2,
+    max_formulas: none,
+  }
+}
+
+fn Case.least(self, atom: Atom) -> Int {
+  if @needs_carbon and atom.symbol == "C" { 1 } else { 0 }
+}
+
+// The rows aren't in order of mass, as a user's needn't be.
+pub fn Case.csv(self) -> Text {
+  var text = "symbol,mass,valence,min,max\n"
+  for atom in atoms.sorted_by(one => one.symbol[..]) {
+    text.add("{atom.symbol},{atom.mass},{atom.valence},{@least(atom)},{atom.max}\n")
+  }
+
+  text
+}
+
+pub fn Margin.text(self) -> Text {
+  match self {
+    :daltons(daltons) => "{daltons} Da"
+    :fortieths(parts) => "{parts * 25_000} ppm"
+  }
+}
+
+fn Margin.allows(self, measured: Int, mass: Int) -> Bool {
+  match self {
+    :daltons(daltons) => (mass - measured).abs() <= daltons
+    :fortieths(parts) => 40 * (mass - measured).abs() <= parts * measured
+  }
+}
+
+pub data Molecule { counts: List<Int>, mass: Int }
+
+// Those with the fewest of the heavy elements come first, which is how a search meets them.
+fn list_molecules() -> List<Molecule> {
+  var all: List<Molecule> = [Molecule { counts: [], mass: 0 }]
+  for atom in atoms {
+    var longer = List<Molecule>()
+    for count in 0..=atom.max {
+      for one in all {
+        longer.push(Molecule { counts: one.counts + [count], mass: one.mass + count * atom.mass })
+      }
+    }
+
+    all = longer
+  }
+
+  all.filter(one => one.mass > 0)
+}
+
+const molecules: List<Molecule> = list_molecules()
+
+pub fn Molecule.name(self) -> Text {
+  hill_order = if @counts[1] > 0 { [1, 0, 4, 2, 3] } else { [1, 4, 0, 2, 3] }
+  var name = ""
+  for i in hill_order {
+    if @counts[i] > 0 { name.add(atoms[i].symbol) }
+    if @counts[i] > 1 { name.add("{@counts[i]}") }
+  }
+
+  name
+}
+
+// Has one item for each atom.
+pub fn Molecule.valences(self) -> List<Int> {
+  var valences = List<Int>()
+  for i, atom in atoms { valences.grow_by(@counts[i], atom.valence) }
+  valences
+}
+
+pub fn Molecule.twice_dbe(self) -> Int { 2 + @valences().sum(valence => valence - 2) }
+
+fn Molecule.holds(self, piece: Molecule) -> Bool {
+  for i, count in piece.counts {
+    if count > @counts[i] { return false }
+  }
+
+  true
+}
+
+fn Case.faults(self, molecule: Molecule) -> List<Fault> {
+  valences = molecule.valences()
+  ends = valences.sum()
+  var broken = List<Rule>()
+  if ends % 2 == 1 { broken.push(:parity) }
+  if ends / 2 < valences.size - 1 { broken.push(:connected) }
+  if valences.any(valence => valence > ends - valence) { broken.push(:partners) }
+
+  var faults = broken.filter(rule => not @skipped.has(rule)).map(rule => Fault.breaks(rule))
+  if @min_dbe is some(n) and molecule.twice_dbe() < 2 * n { faults.push(:dbe_below(u32(n))) }
+  if @max_dbe is some(n) and molecule.twice_dbe() > 2 * n { faults.push(:dbe_above(u32(n))) }
+  faults
+}
+
+// What one search finds, closest first.
+pub data Found { mass: Int, molecules: List<Molecule>, cutoff: Cutoff? }
+
+fn Case.search(self, mass: Int, fitting: [Molecule]) -> Found {
+  met = fitting.first_items(@max_formulas else fitting.size)
+  Found {
+    mass,
+    molecules: met.sorted_by(one => (one.mass - mass).abs()),
+    cutoff: if met.size < fitting.size { :too_many_formulas } else { none },
+  }
+}
+
+// A mark is what's shown under a fragment: the name of a piece, "-" or "?".
+pub data Row { molecule: Molecule, faults: List<Fault>, marks: List<Text> }
+
+fn mark(molecule: Molecule, fragment: Found) -> Text {
+  if fragment.molecules.first_where(piece => molecule.holds(piece)) is some(piece) {
+    return piece.name()
+  }
+
+  if fragment.cutoff is none { "-" } else { "?" }
+}
+
+pub fn Row.score(self) -> Int { @marks.count(one => one is not "-" | "?") }
+
+pub data Expected { whole: Found, fragments: List<Found>, kept: List<Row>, rejected: List<Row> }
+
+pub fn Case.expected(self) -> Expected {
+  whole = @search(@mass, molecules.filter(one => {
+    @margin.allows(@mass, one.mass) and one.counts[1] >= @least(atoms[1])
+  }))
+
+  margin = @fragment_margin else @margin
+  fragments =
+    @peaks.map(peak => @search(peak, molecules.filter(one => margin.allows(peak, one.mass))))
+
+  var kept = List<Row>(), rejected = List<Row>()
+  for molecule in whole.molecules {
+    faults = @faults(molecule)
+    marks = if faults.is_empty() { fragments.map(one => mark(molecule, one)) } else { [] }
+    is_kept = faults.is_empty() and marks.count(one => one != "-") >= @min_fragments
+    edit rows = if is_kept { kept } else { rejected }
+    rows.push(Row { molecule, faults, marks })
+  }
+
+  Expected { whole, fragments, kept: @best_first(kept), rejected: @best_first(rejected) }
+}
+
+fn Case.best_first(self, rows: [Row]) -> List<Row> {
+  rows.sorted_by(row => (-row.score(), (row.molecule.mass - @mass).abs(), row.molecule.name()))
+}
