@@ -1,5 +1,7 @@
 // These tests run the real main on a simulated machine.
 import server/scenarios { CommandResult, run_command, start_command, write_file }
+import ./model { Case }
+import ./model_report
 import ./samples { chnops_csv }
 
 fn with_tool(scene: fn()) {
@@ -158,5 +160,52 @@ test "bad input is refused" with scenarios {
       "16 -t 5 -e chnops.csv",
       "--tolerance must be a number and a unit, such as 5ppm or 0.002Da (see --help)",
     )
+  })
+}
+
+fn arguments_for(case: Case) -> Text {
+  var words = "{case.mass} -e model.csv -t '{case.margin.text()}'"
+  for peak in case.peaks { words.add(" {peak}") }
+  for rule in case.skipped { words.add(" --skip {rule.name}") }
+  if case.fragment_margin is some(margin) { words.add(" --fragment-tolerance '{margin.text()}'") }
+  if case.min_dbe is some(dbe) { words.add(" --min-dbe {dbe}") }
+  if case.max_dbe is some(dbe) { words.add(" --max-dbe {dbe}") }
+  if case.min_fragments > 0 { words.add(" --min-fragments {case.min_fragments}") }
+  if case.max_formulas is some(room) { words.add(" --max-formulas {room}") }
+  words
+}
+
+fn refusal(message: Str) -> CommandResult {
+  CommandResult { exit_code: 2, stderr: "formulas: {message} (see --help)\n" }
+}
+
+fn model_result(given: Case) -> CommandResult {
+  var case = Case { ..given, peaks: [] }
+  for peak in given.peaks { case.peaks.push_unique(peak) }
+  if case.min_dbe is some(least) and case.max_dbe is some(most) and least > most {
+    return refusal("--min-dbe is above --max-dbe")
+  }
+
+  if case.min_fragments > case.peaks.size {
+    return refusal("--min-fragments is above the number of fragments")
+  }
+
+  expected = case.expected()
+  stdout = model_report.write(case, expected)
+  CommandResult { exit_code: if stdout.contains("CUT SHORT") { 1 } else { 0 }, stdout }
+}
+
+fn expect_same_as_model(case: Case) {
+  write_file("model.csv", case.csv())
+  expect run_command(arguments_for(case)) == model_result(case)
+}
+
+test "prints what a plain model does, and exits as it does" (case: Case) with scenarios {
+  with_tool(() => expect_same_as_model(case))
+}
+
+test "prints what the model does for each mass" with scenarios {
+  with_tool(() => {
+    for mass in 1..=140 { expect_same_as_model(model.busy_case(mass)) }
   })
 }
