@@ -1,6 +1,6 @@
 // These tests run the real main on a simulated machine.
 import server/scenarios { CommandResult, run_command, start_command, write_file }
-import ./model { Case }
+import ./model { Case, StepLimit }
 import ./model_report
 import ./samples { chnops_csv }
 
@@ -110,6 +110,37 @@ test "a fragment whose search was cut short is reported, and rejects nothing" wi
   })
 }
 
+test "says so if only a fragment's search runs out of steps" with scenarios {
+  with_tool(() => {
+    options = "-t 1ppm --fragment-tolerance 0.05Da --max-steps 100"
+    expect_output("194.08 137.0589 50.5 {options} --min-fragments {each(0, 1)}", 1, """
+      Mass 194.08 Da, within 1 ppm: 1 formula kept, 0 rejected.
+      Fragment 137.0589 Da, within 0.05 Da: 11 formulas.
+      CUT SHORT at --max-steps 100: a formula marked ? may contain this fragment.
+      Fragment 50.5 Da, within 0.05 Da: 0 formulas.
+
+      Rank  Formula         Mass  Error/ppm  DBE  Fragments  137.0589  50.5
+         1  C8H18OS2  194.079908      +0.48    0  0 of 2     ?         -
+      """)
+  })
+}
+
+test "an unknown fragment isn't given as a reason for a rejection" with scenarios {
+  with_tool(() => {
+    options = "--fragment-tolerance 0.01Da --max-formulas 4 --min-fragments 2"
+    expect_output("194.08 137.0589 50.5 -t 1ppm {options}", 1, """
+      Mass 194.08 Da, within 1 ppm: 0 formulas kept, 1 rejected.
+      Fragment 137.0589 Da, within 0.01 Da: 4 formulas.
+      CUT SHORT at --max-formulas 4: a formula marked ? may contain this fragment.
+      Fragment 50.5 Da, within 0.01 Da: 0 formulas.
+
+      Rejected        Mass  Error/ppm  Why
+      C8H18OS2  194.079908      +0.48  min-fragments: has 0 of the 2 required
+                                         lacks 50.5: no formula has that mass
+      """)
+  })
+}
+
 test "a formula with too few fragments is rejected, with what it lacks" with scenarios {
   with_tool(() => expect_output("194.08 137.0589 109.064 50.5 -t 3ppm --min-fragments 2", 0, """
     Mass 194.08 Da, within 3 ppm: 1 formula kept, 2 rejected.
@@ -179,7 +210,7 @@ fn refusal(message: Str) -> CommandResult {
   CommandResult { exit_code: 2, stderr: "formulas: {message} (see --help)\n" }
 }
 
-fn model_result(given: Case) -> CommandResult {
+fn model_result(given: Case, limit: StepLimit = StepLimit {}) -> CommandResult {
   var case = Case { ..given, peaks: [] }
   for peak in given.peaks { case.peaks.push_unique(peak) }
   if case.min_dbe is some(least) and case.max_dbe is some(most) and least > most {
@@ -190,8 +221,7 @@ fn model_result(given: Case) -> CommandResult {
     return refusal("--min-fragments is above the number of fragments")
   }
 
-  expected = case.expected()
-  stdout = model_report.write(case, expected)
+  stdout = model_report.write(case, limit.steps, case.expected(limit))
   CommandResult { exit_code: if stdout.contains("CUT SHORT") { 1 } else { 0 }, stdout }
 }
 
@@ -207,5 +237,41 @@ test "prints what a plain model does, and exits as it does" (case: Case) with sc
 test "prints what the model does for each mass" with scenarios {
   with_tool(() => {
     for mass in 1..=140 { expect_same_as_model(model.busy_case(mass)) }
+  })
+}
+
+// Reads from a report which searches say that they ran out of steps, and what they had found.
+fn step_limit_in(report: Str, steps: Int) -> StepLimit {
+  var limit = StepLimit { steps }, search = -1, found = 0
+  for line in report.lines() {
+    if line.starts_with("Mass ") or line.starts_with("Fragment ") {
+      search += 1
+      found = (line.cut(':').1 else never).words().filter_map(word => word.to_int()).sum()
+    }
+
+    if line.starts_with("CUT SHORT at --max-steps") { limit.met[search] = found }
+  }
+
+  limit
+}
+
+// A search either says that it ran out of steps, and has the first formulas, or it has them all.
+fn expect_honest_cuts(case: Case, steps: Int) {
+  write_file("model.csv", case.csv())
+  result = run_command("{arguments_for(case)} --max-steps {steps}")
+  expect result == model_result(case, step_limit_in(result.stdout, steps))
+}
+
+type Steps = Int where 0 <= it <= 60
+
+test "a search that runs out of steps says so, as in the model" (case: Case, steps: Steps)
+    with scenarios {
+  with_tool(() => expect_honest_cuts(case, steps))
+}
+
+test "the model's searches can be stopped at each step" with scenarios {
+  with_tool(() => {
+    case = model.busy_case(each(30, 58))
+    for steps in 0..=80 { expect_honest_cuts(case, steps) }
   })
 }

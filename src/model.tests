@@ -143,13 +143,15 @@ fn Case.faults(self, molecule: Molecule) -> List<Fault> {
 // What one search finds, closest first.
 pub data Found { mass: Int, molecules: List<Molecule>, cutoff: Cutoff? }
 
-fn Case.search(self, mass: Int, fitting: [Molecule]) -> Found {
-  met = fitting.first_items(@max_formulas else fitting.size)
-  Found {
-    mass,
-    molecules: met.sorted_by(one => (one.mass - mass).abs()),
-    cutoff: if met.size < fitting.size { :too_many_formulas } else { none },
-  }
+// The model takes no steps, so it's told which searches ran out of them. For the molecule's search,
+// which is 0, and each fragment's, `met` has the number of formulas that it had found by then.
+pub data StepLimit { steps: Int = 0, met: Map<Int, Int> = Map() }
+
+fn Case.search(self, mass: Int, fitting: [Molecule], met_by_last_step: Int?) -> Found {
+  var met = fitting.first_items(@max_formulas else fitting.size)
+  var cutoff: Cutoff? = if met.size < fitting.size { :too_many_formulas } else { none }
+  if met_by_last_step is some(count) { (met, cutoff) = (met.first_items(count), :too_many_steps) }
+  Found { mass, molecules: met.sorted_by(one => (one.mass - mass).abs()), cutoff }
 }
 
 // A mark is what's shown under a fragment: the name of a piece, "-" or "?".
@@ -167,14 +169,16 @@ pub fn Row.score(self) -> Int { @marks.count(one => one is not "-" | "?") }
 
 pub data Expected { whole: Found, fragments: List<Found>, kept: List<Row>, rejected: List<Row> }
 
-pub fn Case.expected(self) -> Expected {
-  whole = @search(@mass, molecules.filter(one => {
-    @margin.allows(@mass, one.mass) and one.counts[1] >= @least(atoms[1])
-  }))
+pub fn Case.expected(self, limit: StepLimit = StepLimit {}) -> Expected {
+  allowed = molecules.filter(one => one.counts[1] >= @least(atoms[1]))
+  whole = @search(@mass, allowed.filter(one => @margin.allows(@mass, one.mass)), limit.met.get(0))
 
   margin = @fragment_margin else @margin
-  fragments =
-    @peaks.map(peak => @search(peak, molecules.filter(one => margin.allows(peak, one.mass))))
+  var fragments = List<Found>()
+  for i, peak in @peaks {
+    pieces = molecules.filter(one => margin.allows(peak, one.mass))
+    fragments.push(@search(peak, pieces, limit.met.get(i + 1)))
+  }
 
   var kept = List<Row>(), rejected = List<Row>()
   for molecule in whole.molecules {

@@ -2,15 +2,15 @@
 import ./bonding { Fault }
 import ./model { Case, Expected, Found, Molecule, Row, atoms }
 
-pub fn write(case: Case, expected: Expected) -> Text {
+pub fn write(case: Case, max_steps: Int, expected: Expected) -> Text {
   var text = "Mass {case.mass} Da, within {case.margin.text()}: "
   text.add("{counted(expected.kept.size)} kept, {expected.rejected.size} rejected.\n")
-  text.add(warning(case, expected.whole, "better formulas may be missing"))
+  text.add(warning(case, max_steps, expected.whole, "better formulas may be missing"))
   for fragment in expected.fragments {
     margin = case.fragment_margin else case.margin
     text.add("Fragment {fragment.mass} Da, within {margin.text()}: ")
     text.add("{counted(fragment.molecules.size)}.\n")
-    text.add(warning(case, fragment, "a formula marked ? may contain this fragment"))
+    text.add(warning(case, max_steps, fragment, "a formula marked ? may contain this fragment"))
   }
 
   if expected.kept.size > 0 { text.add("\n{ranking(case, expected.kept)}") }
@@ -22,9 +22,13 @@ fn counted(formulas: Int) -> Text {
   if formulas == 1 { "1 formula" } else { "{formulas} formulas" }
 }
 
-fn warning(case: Case, found: Found, risk: Str) -> Text {
-  if found.cutoff is none { return "" }
-  "CUT SHORT at --max-formulas {case.max_formulas else never}: {risk}.\n"
+fn warning(case: Case, max_steps: Int, found: Found, risk: Str) -> Text {
+  match found.cutoff {
+    none => ""
+    some(:too_many_steps) => "CUT SHORT at --max-steps {max_steps}: {risk}.\n"
+    some(:too_many_formulas) =>
+      "CUT SHORT at --max-formulas {case.max_formulas else never}: {risk}.\n"
+  }
 }
 
 fn ranking(case: Case, kept: [Row]) -> Text {
