@@ -187,7 +187,8 @@ pub spec fn is_fair(
   }
 }
 
-// A fragment supports a formula only by a part of it, and is lacking only if no part would do.
+// A fragment supports a formula only by a part of it, which is the closest of those that were
+// found. It's lacking only if no part would do, and unknown only if none that was found will.
 pub spec fn is_true(
   question: Question,
   fragment: Fragment,
@@ -196,11 +197,18 @@ pub spec fn is_true(
 ) -> Bool {
   tolerance = question.fragment_tolerance
   match support {
-    :contains(piece) =>
-      is_part_of(piece, formula) and weighs(question.table, piece, fragment.mass, tolerance)
+    :contains(piece) => is_part_of(piece, formula)
+      and weighs(question.table, piece, fragment.mass, tolerance)
+      and every other in fragment.pieces {
+        if is_part_of(other.formula, formula) {
+          fragment.distance_to(question.table, piece)
+            <= fragment.distance_to(question.table, other.formula)
+        }
+      }
     :lacks => every piece: Formula {
       if is_part_of(piece, formula) { not weighs(question.table, piece, fragment.mass, tolerance) }
     }
     :unknown => fragment.cutoff is not none
+      and every piece in fragment.pieces { not is_part_of(piece.formula, formula) }
   }
 }

@@ -1,6 +1,6 @@
 // Decides whether a formula can contain a fragment.
 import ./elements { Count, Element }
-import ./formulas { Formula, units_from, weighs }
+import ./formulas { Formula, units_from, units_of, weighs }
 import ./masses { Mass, Tolerance }
 import ./search { Budget, Cutoff, Match }
 
@@ -15,9 +15,25 @@ pub spec fn is_part_of(piece: [Count], formula: [Count]) -> Bool {
   piece.size == formula.size and every i in 0..piece.size { piece[i] <= formula[i] }
 }
 
+// How far a piece's exact mass is from the fragment's.
+pub spec fn Fragment.distance_to(self, table: [Element], piece: [Count]) -> Int {
+  (units_of(table, piece) - @mass.units).abs()
+}
+
+pub spec fn Fragment.is_closest_first(self, table: [Element]) -> Bool {
+  every i in 0..@pieces.size {
+    every j in 0..i {
+      @distance_to(table, @pieces[j].formula) <= @distance_to(table, @pieces[i].formula)
+    }
+  }
+}
+
 // Each piece has the fragment's mass, and none is missing unless the search was cut short.
 pub spec fn Fragment.is_decomposed(self, table: [Element], tolerance: Tolerance) -> Bool {
-  (every piece in @pieces { weighs(table, piece.formula, @mass, tolerance) })
+  (every piece in @pieces {
+    is_under_max(table, piece.formula) and weighs(table, piece.formula, @mass, tolerance)
+  })
+    and @is_closest_first(table)
     and if @cutoff is none {
       every piece: Formula {
         if is_under_max(table, piece) and weighs(table, piece, @mass, tolerance) {
@@ -33,11 +49,14 @@ spec fn is_under_max(table: [Element], piece: [Count]) -> Bool {
 
 pub fn decompose(table: [Element], mass: Mass, tolerance: Tolerance, budget: Budget) -> Fragment {
   claim result.mass == mass and result.is_decomposed(table, tolerance)
+  claim result.pieces.all_distinct(piece => piece.formula)
 
   // The least counts are for the whole molecule, and a piece of it may have fewer.
   relaxed = table.map(element => Element { ..element, min: 0 })
   outcome = search.find(relaxed, masses.window(mass, tolerance), budget)
+  prove every piece in outcome.matches { piece.units == units_of(table, piece.formula) }
   pieces = outcome.matches.sorted_by(piece => (piece.units - mass.units).abs())
+  prove every piece in pieces { piece.units == units_of(table, piece.formula) }
   Fragment { mass, pieces, cutoff: outcome.cutoff }
 }
 
@@ -55,9 +74,11 @@ fn fits_in(piece: [Count], formula: [Count]) -> Bool {
 // Gives the closest piece that the formula has the atoms for.
 pub fn Fragment.support(self, formula: [Count]) -> Support {
   claim match result {
-    :contains(piece) => is_part_of(piece, formula) and search.lists(@pieces, piece)
-    :lacks => @cutoff is none and every piece in @pieces { not is_part_of(piece.formula, formula) }
-    :unknown => @cutoff is not none
+    :contains(piece) => is_part_of(piece, formula) and any i, found in @pieces {
+      found.formula == piece and every j in 0..i { not is_part_of(@pieces[j].formula, formula) }
+    }
+    :lacks | :unknown => (result is :lacks) == (@cutoff is none)
+      and every piece in @pieces { not is_part_of(piece.formula, formula) }
   }
 
   for piece in @pieces {
