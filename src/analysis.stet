@@ -34,6 +34,8 @@ pub data Candidate {
 
 // The number of fragments that support the formula.
 pub fn Candidate.score(self) -> Int {
+  claim result == contained(self)
+
   match @verdict {
     :kept(supports) | :too_few_fragments(supports) => supports.count(one => one is :contains(_))
     :badly_bonded(_) => 0
@@ -73,7 +75,7 @@ pub fn analyze(question: Question) -> Answer {
   }
 
   claim (result.ranked + result.rejected).all_distinct(one => one.formula)
-  claim is_in_order(result.ranked)
+  claim is_in_order(result.ranked) and is_in_order(result.rejected)
 
   window = masses.window(question.mass, question.tolerance)
   outcome = search.find(question.table, window, question.budget)
@@ -90,7 +92,9 @@ pub fn analyze(question: Question) -> Answer {
 
 // Returns the kept formulas and the rejected ones.
 fn rank(take candidates: List<Candidate>) -> (List<Candidate>, List<Candidate>) {
-  claim is_permutation(result.0 + result.1, old candidates) and is_in_order(result.0)
+  claim is_permutation(result.0 + result.1, old candidates)
+  claim is_in_order(result.0)
+  claim is_in_order(result.1)
   claim every one in result.0 { one.verdict is :kept(_) }
   claim every one in result.1 { one.verdict is not :kept(_) }
 
@@ -135,19 +139,26 @@ pub spec fn Question.is_met_by(self, formula: [Count]) -> Bool {
   is_within_limits(@table, formula) and weighs(@table, formula, @mass, @tolerance)
 }
 
-// More fragments always rank higher, and then a closer mass does.
 pub spec fn is_in_order(candidates: [Candidate]) -> Bool {
   every i in 0..candidates.size {
-    every j in 0..i {
-      lead = contained(candidates[j]) - contained(candidates[i])
-      lead > 0 or (lead == 0 and candidates[j].distance <= candidates[i].distance)
-    }
+    every j in 0..i { may_precede(candidates[j], candidates[i]) }
   }
 }
 
+// More fragments always rank higher, then a closer mass does, and then an earlier name.
+pub spec fn may_precede(first: Candidate, second: Candidate) -> Bool {
+  if contained(first) != contained(second) { return contained(first) > contained(second) }
+  if first.distance != second.distance { return first.distance < second.distance }
+  first.name <= second.name
+}
+
+// A formula that fails a bonding check isn't tried on the fragments.
 pub spec fn contained(candidate: Candidate) -> Int {
-  :kept(supports) = candidate.verdict else return 0
-  supports.count(one => one is not :lacks | :unknown)
+  match candidate.verdict {
+    :kept(supports) | :too_few_fragments(supports) =>
+      supports.count(one => one is not :lacks | :unknown)
+    :badly_bonded(_) => 0
+  }
 }
 
 pub spec fn are_decomposed(question: Question, decomposed: [Fragment]) -> Bool {
