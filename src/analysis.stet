@@ -65,6 +65,20 @@ pub fn analyze(question: Question) -> Answer {
     }
   }
 
+  // Nothing is marked as cut short unless its search was, on the user's own budget.
+  claim result.cutoff
+    == search.find(
+      question.table,
+      masses.window(question.mass, question.tolerance),
+      question.budget,
+    ).cutoff
+
+  claim every fragment in result.fragments {
+    fragment == fragments.decompose(
+      question.table, fragment.mass, question.fragment_tolerance, question.budget,
+    )
+  }
+
   claim are_decomposed(question, result.fragments)
   claim every one in result.ranked {
     is_right(question, result.fragments, one) and one.verdict is :kept(_)

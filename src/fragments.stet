@@ -47,13 +47,20 @@ spec fn is_under_max(table: [Element], piece: [Count]) -> Bool {
   piece.size == table.size and every i in 0..table.size { piece[i] <= table[i].max }
 }
 
+// The least counts are for the whole molecule, and a piece of it may have fewer.
+fn without_minimums(table: [Element]) -> List<Element> {
+  table.map(element => Element { ..element, min: 0 })
+}
+
 pub fn decompose(table: [Element], mass: Mass, tolerance: Tolerance, budget: Budget) -> Fragment {
   claim result.mass == mass and result.is_decomposed(table, tolerance)
   claim result.pieces.all_distinct(piece => piece.formula)
 
-  // The least counts are for the whole molecule, and a piece of it may have fewer.
-  relaxed = table.map(element => Element { ..element, min: 0 })
-  outcome = search.find(relaxed, masses.window(mass, tolerance), budget)
+  // It's cut short only if its search is, which says when that may be.
+  claim result.cutoff
+    == search.find(without_minimums(table), masses.window(mass, tolerance), budget).cutoff
+
+  outcome = search.find(without_minimums(table), masses.window(mass, tolerance), budget)
   prove every piece in outcome.matches { piece.units == units_of(table, piece.formula) }
   pieces = outcome.matches.sorted_by(piece => (piece.units - mass.units).abs())
   prove every piece in pieces { piece.units == units_of(table, piece.formula) }

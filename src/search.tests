@@ -92,6 +92,15 @@ test "a search that runs out of steps says so" {
   expect find(chnops(), window, Budget { ..unlimited, steps: 20 }).cutoff == :too_many_steps
 }
 
+test "a search is cut short only if it needs another step" {
+  // For CH2 it tries one carbon, and then two hydrogens.
+  table = elements.read_table("symbol,mass,valence,min,max\nH,1,1,0,9\nC,12,4,0,9")
+  window = masses.window(14, :absolute(0))
+  expect find(table, window, Budget { ..unlimited, steps: 2 }).cutoff is none
+  expect find(table, window, Budget { ..unlimited, steps: 1 })
+    == Outcome { matches: [], cutoff: :too_many_steps }
+}
+
 // Trying every count that isn't too heavy takes over 5 million steps.
 test "the remainder tables skip nearly all of the counts" {
   window = masses.window(610.153385, :relative(1))

@@ -21,6 +21,10 @@ spec fn is_clean(plan: Plan, matches: [Match]) -> Bool {
   all_fit(plan.table, plan.window, matches) and has_no_repeats(matches)
 }
 
+spec fn is_within_budget(plan: Plan, search: Search) -> Bool {
+  search.steps <= plan.budget.steps and search.matches.size <= plan.budget.formulas
+}
+
 // The search is still in the same branch, and has only added matches from it.
 spec fn stays_in_branch(now: Search, start: Search, open: Int) -> Bool {
   agree_from(now.counts, start.counts, open)
