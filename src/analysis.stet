@@ -88,6 +88,10 @@ pub fn analyze(question: Question) -> Answer {
     is_right(question, result.fragments, one) and one.verdict is not :kept(_)
   }
 
+  claim every one in result.ranked + result.rejected {
+    one.name == formulas.name(question.table, one.formula)
+  }
+
   claim (result.ranked + result.rejected).all_distinct(one => one.formula)
   claim is_in_order(result.ranked) and is_in_order(result.rejected)
 
@@ -121,6 +125,7 @@ fn assess(question: Question, decomposed: [Fragment], found: Match) -> Candidate
   proved require are_decomposed(question, decomposed), question.is_met_by(found.formula)
   proved require found.units == units_of(question.table, found.formula)
   claim result.formula == found.formula and is_right(question, decomposed, result)
+  claim result.name == formulas.name(question.table, found.formula)
 
   bonds = bonding.count_bonds(question.table, found.formula)
   Candidate {

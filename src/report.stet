@@ -1,6 +1,6 @@
 // Puts an answer into words and tables. Numbers are only ever rounded here, to be shown.
 import unicode
-import ./analysis { Answer, Candidate, Question }
+import ./analysis { Answer, Candidate, Question, contained }
 import ./bonding { Bonds, Fault }
 import ./formulas
 import ./fragments { Fragment, Support }
@@ -9,9 +9,19 @@ import ./search { Budget, Cutoff }
 
 type ShownMass = Decimal(6)
 
+const ranking_alignments: List<unicode.Align> = [:right, :left, :right, :right, :right]
+const first_piece_column = 6
+
 pub fn write(question: Question, answer: Answer) -> Text {
+  claim if answer.ranked.size > 0 {
+    result.contains(unicode.format_table(ranking_rows(question, answer.ranked), ranking_alignments))
+  }
+
   var sections: List<Text> = [summary(question, answer)]
-  if not answer.ranked.is_empty() { sections.push(ranking(question, answer.ranked)) }
+  if not answer.ranked.is_empty() {
+    sections.push(unicode.format_table(ranking_rows(question, answer.ranked), ranking_alignments))
+  }
+
   if not answer.rejected.is_empty() { sections.push(rejections(question, answer)) }
   sections.join("\n")
 }
@@ -47,32 +57,58 @@ fn cutoff_text(cutoff: Cutoff, budget: Budget) -> Text {
   }
 }
 
-fn ranking(question: Question, candidates: [Candidate]) -> Text {
-  has_fragments = not question.fragment_masses.is_empty()
+fn ranking_rows(question: Question, candidates: [Candidate]) -> List<List<Text>> {
+  // Below the header, each formula has one row, in order and numbered from 1.
+  claim result.size == 1 + candidates.size
+  claim every i, candidate in candidates { result[i + 1] == ranked_row(question, i + 1, candidate) }
+  claim every i, mass in question.fragment_masses {
+    result[0].get(first_piece_column + i) == exact_text(mass)
+  }
+
   var header: List<Text> = ["Rank", "Formula", "Mass", "Error/ppm", "DBE"]
-  if has_fragments { header.push("Fragments") }
+  if not question.fragment_masses.is_empty() { header.push("Fragments") }
   for mass in question.fragment_masses { header.push(exact_text(mass)) }
 
   var rows: List<List<Text>> = [header]
-  for index, candidate in candidates {
-    var row: List<Text> = [
-      "{index + 1}",
-      candidate.name,
-      mass_text(candidate.units),
-      error_text(question.mass, candidate.units),
-      halved(candidate.bonds.spare_ends()),
-    ]
+  for index, candidate in candidates { rows.push(ranked_row(question, index + 1, candidate)) }
 
-    :kept(supports) = candidate.verdict else panic("only kept formulas are ranked")
-    if has_fragments { row.push("{candidate.score()} of {supports.size}") }
-    for support in supports { row.push(support_text(question, support)) }
-    rows.push(row)
+  rows
+}
+
+fn ranked_row(question: Question, rank: Int, candidate: Candidate) -> List<Text> {
+  // The row has the formula's own name and numbers, and under each fragment its own piece.
+  claim result.size >= 5 and result[0] == "{rank}" and result[1] == candidate.name
+  claim result[2] == mass_text(candidate.units)
+  claim result[3] == error_text(question.mass, candidate.units)
+  claim result[4] == halved(2 + candidate.bonds.ends - 2 * candidate.bonds.atoms)
+  claim if candidate.verdict is :kept(supports) and question.fragment_masses.size > 0 {
+    result.size == first_piece_column + supports.size
+      and result[5] == "{contained(candidate)} of {supports.size}"
+      and every i, support in supports {
+        result[first_piece_column + i] == support_text(question, support)
+      }
   }
 
-  unicode.format_table(rows, [:right, :left, :right, :right, :right])
+  var row: List<Text> = [
+    "{rank}",
+    candidate.name,
+    mass_text(candidate.units),
+    error_text(question.mass, candidate.units),
+    halved(candidate.bonds.spare_ends()),
+  ]
+
+  :kept(supports) = candidate.verdict else panic("only kept formulas are ranked")
+  if not question.fragment_masses.is_empty() { row.push("{candidate.score()} of {supports.size}") }
+  for support in supports { row.push(support_text(question, support)) }
+
+  row
 }
 
 fn support_text(question: Question, support: Support) -> Text {
+  claim if support is :contains(piece) { result == formulas.name(question.table, piece) }
+  claim if support is :lacks { result == "-" }
+  claim if support is :unknown { result == "?" }
+
   match support {
     :contains(piece) => formulas.name(question.table, piece)
     :lacks => "-"
