@@ -85,7 +85,7 @@ pub fn analyze(question: Question) -> Answer {
   }
 
   claim every one in result.rejected {
-    is_right(question, result.fragments, one) and one.verdict is not :kept(_)
+    is_right(question, result.fragments, one) and is_rejected(one.verdict)
   }
 
   claim every one in result.ranked + result.rejected {
@@ -193,6 +193,15 @@ pub spec fn is_right(question: Question, decomposed: [Fragment], candidate: Cand
     and candidate.distance == (candidate.units - question.mass.units).abs()
     and describes(candidate.bonds, question.table, candidate.formula)
     and is_fair(question, decomposed, candidate.formula, candidate.bonds, candidate.verdict)
+}
+
+// A rejection always has a reason to show.
+pub spec fn is_rejected(verdict: Verdict) -> Bool {
+  match verdict {
+    :kept(_) => false
+    :too_few_fragments(_) => true
+    :badly_bonded(faults) => faults.size > 0
+  }
 }
 
 // A formula is rejected just when it fails a check, and the verdict says which.

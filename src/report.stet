@@ -1,6 +1,6 @@
 // Puts an answer into words and tables. Numbers are only ever rounded here, to be shown.
 import unicode
-import ./analysis { Answer, Candidate, Question, contained }
+import ./analysis { Answer, Candidate, Question, contained, is_rejected }
 import ./bonding { Bonds, Fault }
 import ./formulas
 import ./fragments { Fragment, Support }
@@ -10,6 +10,7 @@ import ./search { Budget, Cutoff }
 type ShownMass = Decimal(6)
 
 const ranking_alignments: List<unicode.Align> = [:right, :left, :right, :right, :right]
+const rejection_alignments: List<unicode.Align> = [:left, :right, :right, :left]
 const first_piece_column = 6
 
 pub fn write(question: Question, answer: Answer) -> Text {
@@ -17,12 +18,19 @@ pub fn write(question: Question, answer: Answer) -> Text {
     result.contains(unicode.format_table(ranking_rows(question, answer.ranked), ranking_alignments))
   }
 
+  claim if answer.rejected.size > 0 {
+    result.contains(unicode.format_table(rejection_rows(question, answer), rejection_alignments))
+  }
+
   var sections: List<Text> = [summary(question, answer)]
   if not answer.ranked.is_empty() {
     sections.push(unicode.format_table(ranking_rows(question, answer.ranked), ranking_alignments))
   }
 
-  if not answer.rejected.is_empty() { sections.push(rejections(question, answer)) }
+  if not answer.rejected.is_empty() {
+    sections.push(unicode.format_table(rejection_rows(question, answer), rejection_alignments))
+  }
+
   sections.join("\n")
 }
 
@@ -116,27 +124,70 @@ fn support_text(question: Question, support: Support) -> Text {
   }
 }
 
-fn rejections(question: Question, answer: Answer) -> Text {
-  var rows: List<List<Text>> = [["Rejected", "Mass", "Error/ppm", "Why"]]
-  for candidate in answer.rejected {
-    // Each reason has a line, and only the first of them names the formula.
-    var row: List<Text> = [
-      candidate.name,
-      mass_text(candidate.units),
-      error_text(question.mass, candidate.units),
-    ]
+fn rejection_rows(question: Question, answer: Answer) -> List<List<Text>> {
+  // Below the header are the rows of each rejected formula, in order, and no others.
+  claim result.size >= 1
+  claim result[1..]
+    == answer.rejected.flat_map(one => rejected_rows(question, answer.fragments, one))
 
-    for reason in reasons(question, answer.fragments, candidate) {
-      row.push(reason)
-      rows.push(replace(edit row, ["", "", ""]))
-    }
+  var rows: List<List<Text>> = [["Rejected", "Mass", "Error/ppm", "Why"]]
+  rows.append(answer.rejected.flat_map(one => rejected_rows(question, answer.fragments, one)))
+  rows
+}
+
+fn rejected_rows(
+  question: Question,
+  decomposed: [Fragment],
+  candidate: Candidate,
+) -> List<List<Text>> {
+  // Each reason has a row, and only the first of them names the formula.
+  claim result.size == reasons(question, decomposed, candidate).size
+  claim every i, reason in reasons(question, decomposed, candidate) {
+    result[i].size == 4 and result[i][3] == reason and if i > 0 { result[i][0] == "" }
   }
 
-  unicode.format_table(rows, [:left, :right, :right, :left])
+  claim if is_rejected(candidate.verdict) {
+    result.size > 0
+      and result[0][0] == candidate.name
+      and result[0][1] == mass_text(candidate.units)
+      and result[0][2] == error_text(question.mass, candidate.units)
+  }
+
+  var row: List<Text> = [
+    candidate.name,
+    mass_text(candidate.units),
+    error_text(question.mass, candidate.units),
+  ]
+
+  var rows = List<List<Text>>()
+  spec first = row
+  for i, reason in reasons(question, decomposed, candidate) {
+    invariant rows.size == i and row.size == 3
+    invariant if i == 0 { row == first } else { rows[0][..3] == first and row[0] == "" }
+
+    row.push(reason)
+    rows.push(replace(edit row, ["", "", ""]))
+  }
+
+  rows
 }
 
 // A reason starts with the name of a rule or an option, so that the user knows what to change.
 fn reasons(question: Question, decomposed: [Fragment], candidate: Candidate) -> List<Text> {
+  claim if candidate.verdict is :badly_bonded(faults) {
+    result.size == faults.size
+      and every i, fault in faults { result[i] == fault_text(fault, candidate.bonds) }
+  }
+
+  // The first line is followed by one for each fragment that's lacking, and none that's unknown.
+  claim if candidate.verdict is :too_few_fragments(supports) and supports.size == decomposed.size {
+    result.size == 1 + supports.count(support => support is :lacks)
+      and result[0].starts_with("min-fragments: has {contained(candidate)} of")
+      and every i, fragment in decomposed {
+        if supports[i] is :lacks { result.has(lack_text(question, fragment, candidate)) }
+      }
+  }
+
   match candidate.verdict {
     :kept(_) => []
     :badly_bonded(faults) => faults.map(fault => fault_text(fault, candidate.bonds))
@@ -155,6 +206,8 @@ fn reasons(question: Question, decomposed: [Fragment], candidate: Candidate) -> 
 }
 
 fn lack_text(question: Question, fragment: Fragment, candidate: Candidate) -> Text {
+  claim result.starts_with("  lacks {exact_text(fragment.mass)}: ")
+
   start = "  lacks {exact_text(fragment.mass)}"
   closest = fragment.pieces.first() else return "{start}: no formula has that mass"
   var needs = List<Text>()
@@ -169,6 +222,12 @@ fn lack_text(question: Question, fragment: Fragment, candidate: Candidate) -> Te
 }
 
 fn fault_text(fault: Fault, bonds: Bonds) -> Text {
+  claim match fault {
+    :breaks(rule) => result.starts_with("{rule.name}: ")
+    :dbe_below(_) => result.starts_with("min-dbe: ")
+    :dbe_above(_) => result.starts_with("max-dbe: ")
+  }
+
   match fault {
     :breaks(:parity) => "parity: the valences add up to {bonds.ends}, which is odd"
     :breaks(:connected) =>
