@@ -51,6 +51,8 @@ pub data Answer {
 }
 
 pub fn Answer.is_complete(self) -> Bool {
+  claim result == not is_cut_short(self)
+
   @cutoff is none and @fragments.all(fragment => fragment.cutoff is none)
 }
 
@@ -156,6 +158,10 @@ fn judge(question: Question, decomposed: [Fragment], formula: [Count], bonds: Bo
 
 pub spec fn Question.is_met_by(self, formula: [Count]) -> Bool {
   is_within_limits(@table, formula) and weighs(@table, formula, @mass, @tolerance)
+}
+
+pub spec fn is_cut_short(answer: Answer) -> Bool {
+  answer.cutoff is not none or any fragment in answer.fragments { fragment.cutoff is not none }
 }
 
 pub spec fn is_in_order(candidates: [Candidate]) -> Bool {

@@ -1,7 +1,7 @@
 import cli
 import io
 import system
-import ./analysis { Question }
+import ./analysis { Question, is_cut_short }
 import ./bonding { Checks, Rule }
 import ./elements
 import ./masses { Mass, Tolerance }
@@ -41,6 +41,21 @@ fn complain(exit_code: u8, message: Str) -> u8 {
 }
 
 fn main() -> u8 {
+  // Unless the output is lost, all of the report is printed, and the exit code is 0 for a complete
+  // answer and 1 for any other.
+  claim analysis.analyze.calls.size <= 1
+  claim (result == 3) == io.write_stdout failed _
+  claim every analysis.analyze(question) returned answer {
+    if result != 3 {
+      io.printed() == report.write(question, answer)
+        and result == if is_cut_short(answer) { 1 } else { 0 }
+    }
+  }
+
+  claim if result == 1 {
+    io.printed() is some(output) and output.contains("\nCUT SHORT ")
+  }
+
   options = cli.read<Options>("formulas") catch e { return cli.report(e) }
   fragment_masses = Set.of(options.fragments).keys()  // A repeated mass counts once.
   if options.min_fragments > fragment_masses.size {

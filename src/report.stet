@@ -1,6 +1,8 @@
 // Puts an answer into words and tables. Numbers are only ever rounded here, to be shown.
+part proofs/report
+
 import unicode
-import ./analysis { Answer, Candidate, Question, contained, is_rejected }
+import ./analysis { Answer, Candidate, Question, contained, is_cut_short, is_rejected }
 import ./bonding { Bonds, Fault }
 import ./formulas
 import ./fragments { Fragment, Support }
@@ -14,6 +16,8 @@ const rejection_alignments: List<unicode.Align> = [:left, :right, :right, :left]
 const first_piece_column = 6
 
 pub fn write(question: Question, answer: Answer) -> Text {
+  claim if is_cut_short(answer) { result.contains("\nCUT SHORT ") }
+  claim result.starts_with(summary(question, answer))
   claim if answer.ranked.size > 0 {
     result.contains(unicode.format_table(ranking_rows(question, answer.ranked), ranking_alignments))
   }
@@ -35,24 +39,41 @@ pub fn write(question: Question, answer: Answer) -> Text {
 }
 
 fn summary(question: Question, answer: Answer) -> Text {
+  claim if is_cut_short(answer) { result.contains("\nCUT SHORT ") }
+
   var text = "Mass {exact_text(question.mass)} Da, within {question.tolerance}: "
   text.add("{answer.ranked.size.with_noun("formula", "formulas")} kept, ")
   text.add("{answer.rejected.size.with_commas()} rejected.\n")
   if answer.cutoff is some(cutoff) {
+    spec start = text.size
     text.add("CUT SHORT {cutoff_text(cutoff, question.budget)}: better formulas may be missing.\n")
+    proof starts_a_warning(text, start)
   }
 
-  for fragment in answer.fragments { text.add(fragment_summary(question, fragment)) }
+  for i, fragment in answer.fragments {
+    invariant if answer.cutoff is not none
+        or any one in answer.fragments[..i] { one.cutoff is not none } {
+      text.contains("\nCUT SHORT ")
+    }
+
+    lines = fragment_summary(question, fragment)
+    proof joining_keeps(text, lines, "\nCUT SHORT ")
+    text.add(lines)
+  }
 
   text
 }
 
 fn fragment_summary(question: Question, fragment: Fragment) -> Text {
+  claim if fragment.cutoff is not none { result.contains("\nCUT SHORT ") }
+
   var text = "Fragment {exact_text(fragment.mass)} Da, within {question.fragment_tolerance}: "
   text.add("{fragment.pieces.size.with_noun("formula", "formulas")}.\n")
   if fragment.cutoff is some(cutoff) {
+    spec start = text.size
     text.add("CUT SHORT {cutoff_text(cutoff, question.budget)}: ")
     text.add("a formula marked ? may contain this fragment.\n")
+    proof starts_a_warning(text, start)
   }
 
   text
