@@ -40,7 +40,30 @@ fn complain(exit_code: u8, message: Str) -> u8 {
   io.report(exit_code, "formulas: {system.unquoted_line(message)}")
 }
 
+// The question has what the command line says, with each fragment's mass once.
+spec fn asks(options: Options, question: Question) -> Bool {
+  question.mass == options.mass
+    and question.tolerance == options.tolerance
+    and question.fragment_tolerance == (options.fragment_tolerance else options.tolerance)
+    and question.fragment_masses.all_distinct(mass => mass)
+    and (every mass: Mass {
+      question.fragment_masses.has(mass) == options.fragments.has(mass)
+    })
+    and question.checks.skipped == options.skip
+    and question.checks.min_dbe == options.min_dbe
+    and question.checks.max_dbe == options.max_dbe
+    and question.min_fragments == options.min_fragments
+    and question.budget.formulas == options.max_formulas
+    and question.budget.steps == options.max_steps
+}
+
 fn main() -> u8 {
+  // What's answered is what the user asked.
+  claim before analysis.analyze(question) {
+    (any cli.read<Options>(_, _, _, _, _) returned options { asks(options, question) })
+      and any elements.read_table(_) returned table { table == question.table }
+  }
+
   // Unless the output is lost, all of the report is printed, and the exit code is 0 for a complete
   // answer and 1 for any other.
   claim analysis.analyze.calls.size <= 1
