@@ -22,7 +22,7 @@
 - A mass that's exactly on the edge of the tolerance fits.
 - Parts per million are of the measured mass. An error is positive if that's above the formula's mass.
 - A number with too many decimal places is refused, and not rounded. A tolerance in ppm may have 6.
-- Printed masses are rounded to 6 places, and errors to 2.
+- Printed masses are rounded to 6 places, and errors to 2. A half goes to the even digit.
 - A formula has at least one atom, and is written in Hill order. Ties are ranked by that text.
 - A fragment mass that's given twice counts once.
 - Of two pieces that are equally close, the one with fewer of the heavy elements is shown.

@@ -32,3 +32,11 @@ test "a bad table is refused, with the place and the reason" {
   expect refusal("symbol,mass,min,max\nC,12,0,9\n")
     == "valence: there's no column with this name, on line 2"
 }
+
+type Fraction = Int where 0 <= it < 1_000_000_000_000
+type Whole = Int where 1 <= it < 1_000_000
+
+test "no digit of a mass is lost" (whole: Whole, fraction: Fraction) {
+  table = read_table("{header}C,{whole}.{fraction.zero_pad(12)},4,0,9\n")
+  expect table[0].mass.units == whole * 1_000_000_000_000 + fraction
+}

@@ -57,6 +57,27 @@ test "the user chooses the bonding checks" with scenarios {
   })
 }
 
+fn lists_caffeine(arguments: Str) -> Bool {
+  result = run_command("-e chnops.csv {arguments}")
+  expect result.exit_code == 0
+  result.stdout.contains(" C8H10N4O2 ")
+}
+
+test "the last decimal place that's typed decides whether a formula fits" with scenarios {
+  with_tool(() => {
+    expect lists_caffeine("194.080375579160 -t 0Da")
+    expect not lists_caffeine("194.080375579161 -t 0Da")
+    expect lists_caffeine("194.08 -t 0.000375579160Da")
+    expect not lists_caffeine("194.08 -t 0.000375579159Da")
+    expect lists_caffeine("194.08 -t 1.935178ppm")
+    expect not lists_caffeine("194.08 -t 1.935177ppm")
+    expect_refusal(
+      "194.0803755791601 -t 0Da -e chnops.csv",
+      "MASS has to be a number with at most 12 decimal places (see --help)",
+    )
+  })
+}
+
 test "says so if nothing fits" with scenarios {
   with_tool(() => {
     expect_output("12.5 -t 0.1Da", 0, "Mass 12.5 Da, within 0.1 Da: 0 formulas kept, 0 rejected.")

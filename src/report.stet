@@ -276,6 +276,13 @@ fn mass_text(units: Units) -> Text {
 // The error is positive if the measured mass is above the formula's.
 fn error_text(measured: Mass, units: Units) -> Text {
   error = measured.units - units
-  size = (F64(error.abs()) / F64(measured.units) * 1e6).to_fixed(2)
-  if size == "0.00" { size } else if error > 0 { "+{size}" } else { "-{size}" }
+  scaled = i128(error.abs()) * 100_000_000
+  var hundredths = scaled / measured.units
+
+  // A half goes to the even digit, as it does in a mass.
+  excess = 2 * (scaled % measured.units) - measured.units
+  if excess > 0 or (excess == 0 and hundredths % 2 == 1) { hundredths += 1 }
+
+  sign = if hundredths == 0 { "" } else if error > 0 { "+" } else { "-" }
+  "{sign}{hundredths / 100}.{Int(hundredths % 100).zero_pad(2)}"
 }
