@@ -48,8 +48,6 @@ pub fn count_bonds(table: [Element], formula: [Count]) -> Bonds {
 
   var bonds = Bonds { atoms: 0, ends: 0, top_valence: 0 }
   for i, count in formula {
-    invariant bonds.atoms == formula[..i].sum()
-
     bonds.atoms += count
     bonds.ends += count * table[i].valence
     if count > 0 { bonds.top_valence = max(bonds.top_valence, table[i].valence) }

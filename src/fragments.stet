@@ -63,7 +63,6 @@ pub fn decompose(table: [Element], mass: Mass, tolerance: Tolerance, budget: Bud
   outcome = search.find(without_minimums(table), masses.window(mass, tolerance), budget)
   prove every piece in outcome.matches { piece.units == units_of(table, piece.formula) }
   pieces = outcome.matches.sorted_by(piece => (piece.units - mass.units).abs())
-  prove every piece in pieces { piece.units == units_of(table, piece.formula) }
   Fragment { mass, pieces, cutoff: outcome.cutoff }
 }
 

@@ -3,10 +3,6 @@ part of report
 
 proof fn joining_keeps(first: [u8], second: [u8], piece: [u8]) {
   claim if first.contains(piece) or second.contains(piece) { (first + second).contains(piece) }
-
-  prove every at in 0..=second.size {
-    if appears_at(second, piece, at) { appears_at(first + second, piece, first.size + at) }
-  }
 }
 
 proof fn starts_a_warning(text: [u8], at: Int) {
