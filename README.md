@@ -50,23 +50,48 @@ with `CUT SHORT`. Most runs take under a second. When the molecule and a fragmen
 formulas, comparing them takes about 3 seconds, or 40 with the bonding checks off.
 
 It exits with 0 after a complete search (even if nothing fits), 1 if one was cut short, 2 for bad input,
-and 3 if the output couldn't be written.
+and 3 if the report couldn't be written in full.
 
 ## What's proved
-These hold for the answer that's worked out from any table, masses and options:
+These hold for any table, masses and options, in each run that ends without a crash.
+
+**The answer**
 - Every formula within the limits and the tolerance is either ranked or rejected, unless the answer is
   marked as cut short. The remainder tables never skip one.
 - No other formula is listed, and none is listed twice. Whether one fits is decided by its exact mass.
+- A search stops at `--max-formulas` only if it has that many and another one fits. It stops at
+  `--max-steps` only after just that many steps, and only where a search with no tables would need more.
 - A fragment supports a formula only by a piece that has the fragment's mass and needs no more of any
-  element than the formula has. A formula is said to lack a fragment only if no such piece exists.
+  element than the formula has. It's the closest such piece that was found.
+- A formula is said to lack a fragment only if no such piece exists. It gets a `?` only if that fragment's
+  search was cut short and none of the pieces that were found fits it.
 - A formula is rejected just when it fails one of your checks, and it does fail each check that's named.
   For `--min-fragments`, a fragment marked `?` counts in its favor.
-- A formula that's found to contain more fragments ranks higher, and among equals the closer mass does.
+- A formula that's found to contain more fragments comes first, then a closer mass, and then an earlier
+  name. That goes for the rejected formulas too, where one that fails a bonding check counts as having none.
+
+**The report**
+- The ranking has a row for each kept formula, in order, with its own name, numbers and pieces.
+- Each rejected formula has its own name and numbers, in order, and a row for each reason: each bonding
+  check that it fails, by name, or else `min-fragments` and each fragment that it lacks.
+- Both tables are in the report. These proofs stop at the cells: how a name or a number is spelled, the
+  rest of a reason's words and the lining up of the columns are only tested.
+
+**The command,** once it has read and accepted your input
+- It answers for the masses and options that it read, with each fragment's mass once.
+- It prints all of the report, or else the writing failed and it exits with 3.
+- If the report was written and any search was cut short, it has a line that starts with `CUT SHORT`, and
+  the exit code is 1. If none was cut short, the exit code is 0.
 
 ## What's only tested
-- Reading the command line and the table, and printing the answer, including the formulas' names, the
-  `CUT SHORT` lines and the exit code.
-- That a search isn't cut short before its limit, and that the remainder tables save work.
-- That the piece which is shown is the closest one.
+The command's whole output and exit code are compared with those of a plain model, which weighs every
+formula of a small table. That test draws each option. The model is told where `--max-steps` stopped a search.
+- Reading the command line and the table, with every digit of a mass, and refusing bad input.
+- Hill order, the rounding of masses and errors, the report's wording and its layout.
+- The counts at the top of the report, and that just the searches which were cut short each have a
+  `CUT SHORT` line that names the right limit.
+- Which formulas a search that's cut short has met, and which of two equally close pieces is shown.
+- That a full disk or a closed pipe is noticed, and so gives exit code 3.
+- That the remainder tables save work.
 - That the three bonding rules pass just the formulas that can be drawn as a molecule, on small formulas.
 - That a run ends without a crash. Overflow and indexes that aren't proved safe are checked at run time.
