@@ -67,14 +67,12 @@ pub fn analyze(question: Question) -> Answer {
     }
   }
 
-  // Nothing is marked as cut short unless its search was, on the user's own budget.
-  claim result.cutoff
-    == search.find(
-      question.table,
-      masses.window(question.mass, question.tolerance),
-      question.budget,
-    ).cutoff
-
+  // Nothing is marked as cut short unless its search was, on the user's own budget. Even then, all
+  // that it found is there.
+  spec searched =
+    search.find(question.table, masses.window(question.mass, question.tolerance), question.budget)
+  claim result.cutoff == searched.cutoff
+  claim result.ranked.size + result.rejected.size == searched.matches.size
   claim every fragment in result.fragments {
     fragment == fragments.decompose(
       question.table, fragment.mass, question.fragment_tolerance, question.budget,

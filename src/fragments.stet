@@ -56,9 +56,9 @@ pub fn decompose(table: [Element], mass: Mass, tolerance: Tolerance, budget: Bud
   claim result.mass == mass and result.is_decomposed(table, tolerance)
   claim result.pieces.all_distinct(piece => piece.formula)
 
-  // It's cut short only if its search is, which says when that may be.
-  claim result.cutoff
-    == search.find(without_minimums(table), masses.window(mass, tolerance), budget).cutoff
+  // It has all that its search found, and is cut short only if that search was.
+  spec searched = search.find(without_minimums(table), masses.window(mass, tolerance), budget)
+  claim result.cutoff == searched.cutoff and is_permutation(result.pieces, searched.matches)
 
   outcome = search.find(without_minimums(table), masses.window(mass, tolerance), budget)
   prove every piece in outcome.matches { piece.units == units_of(table, piece.formula) }
