@@ -33,6 +33,17 @@ test "a bad table is refused, with the place and the reason" {
     == "valence: there's no column with this name, on line 2"
 }
 
+test "ditto marks that would hide an element are refused" {
+  text = """
+    symbol,mass,valence,min,max,source
+    C,12,4,1,80,NIST
+    H,1.00782503223,1,0,160,"
+    N,14.00307400443,3,0,10,"
+    O,15.99491461957,2,0,30,AME
+    """
+  expect refusal(text) == "a quote hides the rows after it, on line 3"
+}
+
 type Fraction = Int where 0 <= it < 1_000_000_000_000
 type Whole = Int where 1 <= it < 1_000_000
 
