@@ -44,6 +44,37 @@ test "ditto marks that would hide an element are refused" {
   expect refusal(text) == "a quote hides the rows after it, on line 3"
 }
 
+// Notes as a spreadsheet would write them, and as a person might type them.
+const proper_notes: List<Text> = ["", "NIST", "\"Wang, Audi\"", "\"5\"\" disk\"", "\"AME,\n2020\""]
+const typed_notes: List<Text> = ["\"", "\"NIST", "NIST\"", "\"\"", "NIST, 2020", "#"]
+
+// A row of the table, with a note at the given column.
+fn with_note(row: Str, column: Int, note: Str) -> Text {
+  var cells = row.split(',').map(cell => "{cell}")
+  cells.insert(column, note)
+  "{cells.join(",")}\n"
+}
+
+test "whatever the notes say, every row is read as it's written or the table is refused" {
+  rows = ["symbol,mass,valence,min,max", "H,1,1,0,9", "C,12,4,1,8", "N,14,3,2,7"]
+  column = each(0, 2, 5)
+  notes = proper_notes + typed_notes
+  first_row = each(0..3)
+  (first, second) = (each(notes), each(notes))
+  var text = ""
+  for i, row in rows {
+    note = if i == first_row { first } else if i == 3 { second } else { "x" }
+    text.add(with_note(row, column, note))
+  }
+
+  table = read_table(text) catch _ {
+    expect typed_notes.has(first) or typed_notes.has(second)
+    return
+  }
+
+  expect table == read_table(rows.join("\n"))
+}
+
 type Fraction = Int where 0 <= it < 1_000_000_000_000
 type Whole = Int where 1 <= it < 1_000_000
 
