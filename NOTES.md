@@ -35,3 +35,5 @@
 - If the report's reader stops early, as `head` does, the exit code is 3 and there's no message.
 - A symbol is a capital and at most one small letter, and may be in the table once. Other columns are
   ignored, and so are spaces around cells and the case of the headings.
+- A table is refused if a quoted cell has a line break and four or more commas, since it may be hiding
+  a row. Ditto marks (`"`) on two rows make such a cell.

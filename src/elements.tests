@@ -44,6 +44,9 @@ test "ditto marks that would hide an element are refused" {
   expect refusal(text) == "a quote hides the rows after it, on line 3"
 }
 
+expect refusal("symbol,mass,valence,min,max,\"\nH,1,1,0,9,\"\nC,12,4,0,9,x\n")
+  == "a quote hides the rows after it, on line 1"
+
 // Notes as a spreadsheet would write them, and as a person might type them.
 const proper_notes: List<Text> = ["", "NIST", "\"Wang, Audi\"", "\"5\"\" disk\"", "\"AME,\n2020\""]
 const typed_notes: List<Text> = ["\"", "\"NIST", "NIST\"", "\"\"", "NIST, 2020", "#"]
