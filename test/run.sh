@@ -2,12 +2,13 @@
 # Runs the built program, $PROGRAM, on the largest inputs. It starts in an empty folder.
 set -eu
 
-# Runs the program, saves what it prints in the file out, and checks its exit code.
+# Runs the program, saves what it prints in the file out, and checks its exit code. That's 124 if it
+# takes over a minute.
 run() {
   expected=$1
   shift
   code=0
-  "$PROGRAM" "$@" > out || code=$?
+  timeout 60 "$PROGRAM" "$@" > out || code=$?
   [ "$code" = "$expected" ] || { echo "$*: expected exit code $expected, but got $code"; exit 1; }
 }
 
@@ -34,6 +35,10 @@ END
 # Rutin is found among ten elements, with all three of its fragments.
 run 0 610.153385 464.095476 302.042653 152.010959 -e ten.csv -t 1ppm
 has ' C27H30O16 .* 3 of 3 +C21H20O12 +C15H10O7 +C7H4O4$'
+
+# Paclitaxel's searches are complete once the limit is raised, with some 400,000 formulas in each.
+run 0 853.330955 835.320391 793.309826 775.299261 -e ten.csv -t 2ppm --max-formulas 1000000
+has ' C47H51NO14 .* 3 of 3 '
 
 # A search with millions of answers stops at the default limit.
 run 1 2000.5 -e ten.csv -t 5ppm
