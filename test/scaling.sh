@@ -1,0 +1,37 @@
+#!/bin/sh
+# Checks that comparing formulas with fragments takes the built program, $PROGRAM, only a few times
+# as long as listing them. Trying each formula on each piece takes up to some hundred times as long.
+set -eu
+
+printf '%s\n' symbol,mass,valence,min,max C,12,4,1,200 H,1.00782503223,1,0,400 \
+  N,14.00307400443,3,0,30 O,15.99491461957,2,0,60 P,30.97376199842,3,0,5 S,31.9720711744,2,0,5 \
+  F,18.99840316273,1,0,10 Cl,34.968852682,1,0,5 Br,78.9183376,1,0,3 Si,27.97692653465,4,0,3 > ten.csv
+
+# With the bonding checks off, every formula is compared. Any search may be cut short.
+run() {
+  seconds=$1
+  shift
+  code=0
+  timeout "$seconds" "$PROGRAM" -e ten.csv --max-formulas 150000 \
+    --skip parity --skip connected --skip partners "$@" > out || code=$?
+  [ "$code" != 124 ] || { echo "$*: took more than $seconds seconds"; exit 1; }
+  if grep -q '^CUT SHORT' out; then expected=1; else expected=0; fi
+  [ "$code" = "$expected" ] || { echo "$*: expected exit code $expected, but got $code"; exit 1; }
+}
+
+# The time limit comes from listing each mass by itself, so it suits a slow machine too.
+compare() {
+  mass=$1 fragment=$2 tolerance=$3
+  shift 3
+  start=$(date +%s%N)
+  run 60 "$mass" -t "$tolerance"
+  run 60 "$fragment" -t "$tolerance"
+  listing=$(($(date +%s%N) - start))
+  run $((25 * listing / 1000000000 + 5)) "$mass" "$fragment" -t "$tolerance" "$@"
+}
+
+compare 610.153385 592.14282 10ppm                      # Few formulas contain the fragment.
+compare 610.153385 464.095476 0.02Da                    # Many do.
+compare 610.153385 610.153385 10ppm                     # Each contains only itself.
+compare 592.14282 610.153385 10ppm --min-fragments 1    # None does, and each says what it lacks.
+compare 2000.5 1900.4 5ppm                              # Both searches are cut short.
