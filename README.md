@@ -47,7 +47,8 @@ number of its atoms in the molecule (up to a billion).
 
 The molecule and each fragment have a search of their own. One that's cut short prints a line that starts
 with `CUT SHORT`. Most runs take under a second. When the molecule and a fragment each have 100,000
-formulas, comparing them takes about 3 seconds, or 40 with the bonding checks off.
+formulas, comparing them takes about half a second, or 3 with the bonding checks off. A million
+formulas with six fragments take about 20 seconds and 2 GB of memory.
 
 It exits with 0 after a complete search (even if nothing fits), 1 if one was cut short, 2 for bad input,
 and 3 if the report couldn't be written in full.
@@ -92,6 +93,6 @@ formula of a small table. That test draws each option. The model is told where `
   `CUT SHORT` line that names the right limit.
 - Which formulas a search that's cut short has met, and which of two equally close pieces is shown.
 - That a full disk or a closed pipe is noticed, and so gives exit code 3.
-- That the remainder tables save work.
+- That the remainder tables save work, and that comparing formulas with fragments is quick.
 - That the three bonding rules pass just the formulas that can be drawn as a molecule, on small formulas.
 - That a run ends without a crash. Overflow and indexes that aren't proved safe are checked at run time.

@@ -1,8 +1,8 @@
 // Answers the user's question: finds the formulas, checks them and ranks them.
 import ./bonding { Bonds, Checks, Fault, describes, has_fault }
 import ./elements { Count, Element }
-import ./formulas { Formula, is_within_limits, units_of, weighs }
-import ./fragments { Fragment, Support, is_part_of }
+import ./formulas { Formula, is_part_of, is_within_limits, units_of, weighs }
+import ./fragments { Fragment, Support }
 import ./masses { Mass, Tolerance, Units }
 import ./search { Budget, Cutoff, Match }
 

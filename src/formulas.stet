@@ -29,6 +29,22 @@ pub spec fn weighs(table: [Element], formula: [Count], mass: Mass, tolerance: To
   units_of(table, formula) > 0 and is_within_tolerance(units_of(table, formula), mass, tolerance)
 }
 
+// The piece needs no more of any element than the formula has.
+pub spec fn is_part_of(piece: [Count], formula: [Count]) -> Bool {
+  piece.size == formula.size and every i in 0..piece.size { piece[i] <= formula[i] }
+}
+
+pub fn fits_in(piece: [Count], formula: [Count]) -> Bool {
+  require piece.size == formula.size
+  claim result == is_part_of(piece, formula)
+
+  for i, count in piece {
+    if count > formula[i] { return false }
+  }
+
+  true
+}
+
 // Writes a formula in Hill order: C and then H if it has carbon, and the rest alphabetically.
 pub fn name(table: [Element], formula: [Count]) -> Text {
   require formula.size == table.size

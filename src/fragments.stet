@@ -1,19 +1,21 @@
 // Decides whether a formula can contain a fragment.
 import ./elements { Count, Element }
-import ./formulas { Formula, units_from, units_of, weighs }
+import ./formulas { Formula, is_part_of, units_from, units_of, weighs }
+import ./groups { Group }
 import ./masses { Mass, Tolerance }
 import ./search { Budget, Cutoff, Match }
 
 // The pieces are the formulas that fit the fragment's mass, closest first.
-pub data Fragment { mass: Mass, pieces: List<Match>, cutoff: Cutoff? }
+pub type Fragment {
+  pub readonly mass: Mass,
+  pub readonly pieces: List<Match>,
+  pub readonly cutoff: Cutoff?,
+  group: Group,
+}
+  claim every place in 0..@pieces.size { @group.leads_to(@pieces, place) }
 
 // It's unknown if no piece that was found will do, but the search for them was cut short.
 pub type Support = contains(Formula) | lacks | unknown
-
-// The piece needs no more of any element than the formula has.
-pub spec fn is_part_of(piece: [Count], formula: [Count]) -> Bool {
-  piece.size == formula.size and every i in 0..piece.size { piece[i] <= formula[i] }
-}
 
 // How far a piece's exact mass is from the fragment's.
 pub spec fn Fragment.distance_to(self, table: [Element], piece: [Count]) -> Int {
@@ -63,18 +65,8 @@ pub fn decompose(table: [Element], mass: Mass, tolerance: Tolerance, budget: Bud
   outcome = search.find(without_minimums(table), masses.window(mass, tolerance), budget)
   prove every piece in outcome.matches { piece.units == units_of(table, piece.formula) }
   pieces = outcome.matches.sorted_by(piece => (piece.units - mass.units).abs())
-  Fragment { mass, pieces, cutoff: outcome.cutoff }
-}
-
-fn fits_in(piece: [Count], formula: [Count]) -> Bool {
-  require piece.size == formula.size
-  claim result == is_part_of(piece, formula)
-
-  for i, count in piece {
-    if count > formula[i] { return false }
-  }
-
-  true
+  group = groups.of_all(pieces)
+  Fragment { mass, pieces, cutoff: outcome.cutoff, group }
 }
 
 // Gives the closest piece that the formula has the atoms for.
@@ -87,9 +79,8 @@ pub fn Fragment.support(self, formula: [Count]) -> Support {
       and every piece in @pieces { not is_part_of(piece.formula, formula) }
   }
 
-  for piece in @pieces {
-    if fits_in(piece.formula, formula) { return :contains(piece.formula) }
-  }
+  place = @group.first_part(@pieces, formula, @pieces.size)
+  if place < @pieces.size { return :contains(@pieces[place].formula) }
 
   if @cutoff is none { :lacks } else { :unknown }
 }

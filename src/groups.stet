@@ -1,0 +1,99 @@
+// Finds the first piece in a list that's part of a formula, without trying each of them.
+//
+// The pieces are halved into groups with similar counts, and so on until the groups are small. If a
+// formula has less of an element than each piece of a group needs, that whole group is skipped.
+import ./elements { Count }
+import ./formulas { Formula, fits_in, is_part_of }
+import ./search { Match }
+
+const small_group = 8
+
+// A piece is known by its place in the list.
+pub type Group {
+  first: Size,     // the earliest of its places
+  floor: Formula,  // the least count of each element among its pieces
+  contents: Contents,
+}
+
+type Contents = places(List<Size>) | halves(List<Group>)
+
+// The piece is in the group, and is within the bounds of each group on the way down to it.
+pub spec fn Group.leads_to(self, pieces: [Match], place: Int) -> Bool {
+  @first <= place < pieces.size and is_part_of(@floor, pieces[place].formula) and match @contents {
+    :places(places) => any one in places { one == place }
+    :halves(halves) => any half in halves { half.leads_to(pieces, place) }
+  }
+}
+
+pub spec fn are_for_one_table(pieces: [Match]) -> Bool {
+  every piece in pieces { piece.formula.size == pieces[0].formula.size }
+}
+
+pub fn of_all(pieces: [Match]) -> Group {
+  proved require are_for_one_table(pieces)
+  claim every place in 0..pieces.size { result.leads_to(pieces, place) }
+
+  if pieces.is_empty() { return Group { first: 0, floor: [], contents: :places([]) } }
+  gather(pieces, List.filled_by(pieces.size, place => place))
+}
+
+fn gather(pieces: [Match], take places: List<Size>) -> Group {
+  proved require are_for_one_table(pieces)
+  claim every place in old places { result.leads_to(pieces, place) }
+
+  first = places.min() else panic("a group has a piece")
+  (floor, ceiling) = count_ranges(pieces, places)
+  if places.size <= small_group { return Group { first, floor, contents: :places(places) } }
+
+  widest = widest_range(floor, ceiling)
+  places.sort_by_int(place => pieces[place].formula[widest])
+  upper = places.split_off(places.size / 2)
+  var halves: List<Group> = [gather(pieces, places), gather(pieces, upper)]
+  halves.sort_by(half => half.first)  // An early find rules out more of the other half.
+  Group { first, floor, contents: :halves(halves) }
+}
+
+// Returns the least and the greatest count of each element.
+fn count_ranges(pieces: [Match], places: [Size]) -> (Formula, Formula) {
+  proved require are_for_one_table(pieces)
+  claim every place in places { is_part_of(result.0, pieces[place].formula) }
+
+  var floor = copy pieces[places[0]].formula, ceiling = copy floor
+  for place in places {
+    for i, count in pieces[place].formula {
+      floor[i] = min(floor[i], count)
+      ceiling[i] = max(ceiling[i], count)
+    }
+  }
+
+  (floor, ceiling)
+}
+
+// Chooses the element to halve a group by, which only speed depends on. Square roots favor the low
+// counts, where one more atom rules out more formulas.
+fn widest_range(floor: [Count], ceiling: [Count]) -> Size {
+  widths = List.filled_by(floor.size, i => F64(ceiling[i]).sqrt() - F64(floor[i]).sqrt())
+  widths.find_max_by(width => width) else panic("a table has an element")
+}
+
+// Returns the place of the group's first piece that's part of the formula, if that's before `end`.
+// Otherwise it returns `end`.
+pub fn Group.first_part(self, pieces: [Match], formula: [Count], end: Size) -> Size {
+  require end <= pieces.size
+  claim result <= end and if result < end { is_part_of(pieces[result].formula, formula) }
+  claim every place in 0..result {
+    if @leads_to(pieces, place) { not is_part_of(pieces[place].formula, formula) }
+  }
+
+  if @first >= end or not fits_in(@floor, formula) { return end }
+
+  var best = end
+  match @contents {
+    :places(places) => for place in places {
+      if place < best and fits_in(pieces[place].formula, formula) { best = place }
+    }
+    :halves(halves) => for half in halves { best = half.first_part(pieces, formula, best) }
+  }
+
+  best
+}

@@ -1,0 +1,25 @@
+import random
+
+type Pieces = Int where 0 <= it <= 300
+type Elements = Int where 1 <= it <= 5
+type Spread = Int where 1 <= it <= 12
+
+// The lists are long enough to be halved several times, which the model's fragments seldom are.
+test "finds the piece that trying each of them finds" (
+  seed: u64,
+  size: Pieces,
+  elements: Elements,
+  spread: Spread,
+) {
+  var rng = random.new(seed)
+  pieces = List.filled_by(size, _ => {
+    Match { formula: List.filled_by(elements, _ => Count(rng.below(spread))), units: 0 }
+  })
+
+  group = of_all(pieces)
+  for _ in 0..50 {
+    formula = List.filled_by(elements, _ => Count(rng.below(spread)))
+    expected = pieces.find_where(piece => fits_in(piece.formula, formula)) else size
+    expect group.first_part(pieces, formula, size) == expected
+  }
+}
