@@ -184,7 +184,7 @@ test "a formula with too few fragments is rejected, with what it lacks" with sce
 
 test "exits with 3, and says nothing, if the reader has gone" with scenarios {
   with_tool(() => {
-    tool = start_command("-e chnops.csv 194.0804 -t 3ppm {each("", "--max-steps 3")}")
+    tool = start_command("-e chnops.csv 194.0804 -t 3ppm {each("", "--max-steps 3", "--help")}")
     tool.close_output()
     expect tool.wait_for_exit(1s) == 3
     expect tool.stderr() == ""

@@ -1,5 +1,5 @@
 #!/bin/sh
-# Checks that the built program, $PROGRAM, exits with 3 whenever its report can't be written.
+# Checks that the built program, $PROGRAM, exits with 3 whenever its output can't be written.
 set -eu
 
 printf '%s\n' symbol,mass,valence,min,max C,12,4,1,80 H,1,1,0,160 N,14,3,0,30 O,16,2,0,30 > chno.csv
@@ -29,6 +29,9 @@ expect_lost "a full disk, after a search that was cut short" 'formulas: the outp
 
 run 16 >&-
 expect_lost "no standard output" 'formulas: the output is incomplete: *'
+
+run --help > /dev/full
+expect_lost "the help, on a full disk" 'formulas: the output is incomplete: *the disk is full'
 
 # This report is far larger than a pipe's buffer, so the reader leaves partway through it.
 run 1000 | head -n 1 > first_line
