@@ -51,7 +51,7 @@ formulas, comparing them takes about half a second, or 3 with the bonding checks
 formulas with six fragments take about 20 seconds and 2 GB of memory.
 
 It exits with 0 after a complete search (even if nothing fits), 1 if one was cut short, 2 for bad input,
-and 3 if the report couldn't be written in full.
+and 3 if its output couldn't be written in full.
 
 ## What's proved
 These hold for any table, masses and options, in each run that ends without a crash.

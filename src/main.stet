@@ -40,6 +40,16 @@ fn complain(exit_code: u8, message: Str) -> u8 {
   io.report(exit_code, "formulas: {system.unquoted_line(message)}")
 }
 
+// Returns `exit_code` if all of the text was written.
+fn print(text: Str, exit_code: u8) -> u8 {
+  io.write_stdout(text) catch e {
+    if e.reason is :closed { return exit_output_lost }  // A reader such as `head` has seen enough.
+    return complain(exit_output_lost, "the output is incomplete: {e.text()}")
+  }
+
+  exit_code
+}
+
 // The question has what the command line says, with each fragment's mass once.
 spec fn asks(options: Options, question: Question) -> Bool {
   question.mass == options.mass
@@ -79,7 +89,11 @@ fn main() -> u8 {
     io.printed() is some(output) and output.contains("\nCUT SHORT ")
   }
 
-  options = cli.read<Options>("formulas") catch e { return cli.report(e) }
+  options = cli.read<Options>("formulas", prints_help: false) catch e {
+    if e.reason is not :help { return cli.report(e) }
+    return print(e.help.map(line => "{line}\n").join(""), 0)
+  }
+
   fragment_masses = Set.of(options.fragments).keys()  // A repeated mass counts once.
   if options.min_fragments > fragment_masses.size {
     return cli.report(cli.invalid("formulas", "--min-fragments is above the number of fragments"))
@@ -105,10 +119,5 @@ fn main() -> u8 {
   }
 
   answer = analysis.analyze(question)
-  io.write_stdout(report.write(question, answer)) catch e {
-    if e.reason is :closed { return exit_output_lost }  // A reader such as `head` has seen enough.
-    return complain(exit_output_lost, "the output is incomplete: {e.text()}")
-  }
-
-  if answer.is_complete() { 0 } else { exit_cut_short }
+  print(report.write(question, answer), if answer.is_complete() { 0 } else { exit_cut_short })
 }

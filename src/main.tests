@@ -191,6 +191,15 @@ test "exits with 3, and says nothing, if the reader has gone" with scenarios {
   })
 }
 
+test "--help lists the options" with scenarios {
+  with_tool(() => {
+    result = run_command(each("-h", "--help"))
+    expect result.exit_code == 0 and result.stderr == ""
+    expect result.stdout.starts_with("usage: formulas [options] MASS [FRAGMENT...]\n")
+    expect result.stdout.ends_with("(1000000000 by default)\n  -h, --help\n")
+  })
+}
+
 test "bad input is refused" with scenarios {
   with_tool(() => {
     write_file("bad.csv", "symbol,mass,valence,min,max\nC,12,4,5,1\n")
