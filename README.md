@@ -78,9 +78,12 @@ These hold for any table, masses and options, in each run that ends without a cr
 - Both tables are in the report. These proofs stop at the cells: how a name or a number is spelled, the
   rest of a reason's words and the lining up of the columns are only tested.
 
-**The command,** once it has read and accepted your input
-- It answers for the masses and options that it read, with each fragment's mass once.
-- It prints all of the report, or else the writing failed and it exits with 3.
+**The command,** once it has read your command line
+- It answers, or else it exits with 2 because the table couldn't be read or was refused, or because
+  `--min-fragments` is above the number of fragments. Which tables are refused is only tested.
+- It answers for the masses and options that it read, with each fragment's mass once, and for the table
+  that it read from the whole of the file that you named.
+- When it answers, it prints all of the report, or else the writing failed and it exits with 3.
 - If the report was written and any search was cut short, it has a line that starts with `CUT SHORT`, and
   the exit code is 1. If none was cut short, the exit code is 0.
 

@@ -67,12 +67,33 @@ spec fn asks(options: Options, question: Question) -> Bool {
     and question.budget.steps == options.max_steps
 }
 
+// The only reasons to refuse a command line that was read.
+spec fn is_bad_input() -> Bool {
+  io.read_text failed _
+    or elements.read_table failed _
+    or any cli.read<Options>(_, _, _, _, _) returned options {
+      options.min_fragments > Set.of(options.fragments).size
+    }
+}
+
 fn main() -> u8 {
   // What's answered is what the user asked.
   claim before analysis.analyze(question) {
     (any cli.read<Options>(_, _, _, _, _) returned options { asks(options, question) })
       and any elements.read_table(_) returned table { table == question.table }
   }
+
+  // The table is read from all of the file that the user named.
+  claim before elements.read_table(text) {
+    any cli.read<Options>(_, _, _, _, _) returned options {
+      any io.read_text(path, _) returned contents {
+        path == options.elements.path() and contents == text
+      }
+    }
+  }
+
+  // A command line that was read is answered, unless the input is bad.
+  claim cli.read<Options> failed _ or analysis.analyze called or (result == 2 and is_bad_input())
 
   // Unless the output is lost, all of the report is printed, and the exit code is 0 for a complete
   // answer and 1 for any other.
