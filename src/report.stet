@@ -210,7 +210,7 @@ fn reasons(question: Question, decomposed: [Fragment], candidate: Candidate) -> 
   }
 
   match candidate.verdict {
-    :kept(_) => []
+    :kept(_) => panic("only rejected formulas have reasons")
     :badly_bonded(faults) => faults.map(fault => fault_text(fault, candidate.bonds))
     :too_few_fragments(supports) => {
       var lines: List<Text> = [
