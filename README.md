@@ -21,8 +21,9 @@ table of elements and a tolerance. This is caffeine:
     C4H13N5O2P  194.080687      -1.48  parity: the valences add up to 51, which is odd
 
 More fragments rank higher, and then a closer mass does. DBE is the number of rings and double bonds.
-Under each fragment is the closest piece of the formula that has its mass. `-` means that there's none,
-and `?` that none was found before the search was cut short.
+Under each fragment is the closest piece of the formula that was found to have its mass. `-` means that
+there's none, and `?` that none was found before the search was cut short. A `?` doesn't raise a formula's
+rank, so a complete search may rank it higher.
 
 ## What you give it
 **Masses** are in daltons, with up to 12 decimal places, and at most 1,000,000. They're all neutral
@@ -51,7 +52,7 @@ formulas, comparing them takes about half a second, or 3 with the bonding checks
 formulas with six fragments take about 20 seconds and 2 GB of memory.
 
 It exits with 0 after a complete search (even if nothing fits), 1 if one was cut short, 2 for bad input,
-and 3 if its output couldn't be written in full.
+and 3 if its output couldn't be written in full. A crash gives 101, or 102 if memory ran out.
 
 ## What's proved
 These hold for any table, masses and options, in each run that ends without a crash.
