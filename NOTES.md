@@ -1,19 +1,7 @@
 # Notes
 
 ## Open questions about the spec
-- **Are the masses those of neutral molecules, or of ions?** The spec says "molecular mass", so every
-  mass is taken as neutral, the fragments' too. The user takes off the proton of an [M+H]+ peak.
-- **Which bonding checks are "hers"?** The program has Senior's three rules, each of which she can turn
-  off, and a range of rings and double bonds that she can set.
-- **May an element have several bonding capacities,** as sulfur has 2, 4 and 6? The table has one.
-- **Do fragments rule formulas out, or only rank them?** A peak may be noise, so they only rank, unless
-  she says how many of them a formula has to contain.
-- **Do the bonding checks apply to fragments?** They don't, since a fragment has broken bonds.
-- **Should rejected formulas count toward `--max-formulas`?** They do, since each one is explained. With
-  ten elements, nine in ten are rejected, so rutin at 5 ppm is cut short with only 8,559 kept. Counting
-  just the kept ones would finish such searches, but with a longer report or some rejections left out.
-- **Should a fragment that's heavier than the molecule be refused?** It may mean that the masses are in
-  the wrong order, or may be noise. It's searched like any other, and if that's cut short, it gets a `?`.
+There are none.
 
 ## Rules that must always hold
 1. Every formula within my limits and tolerance is found, unless the output says it was cut short.
@@ -23,8 +11,16 @@
 5. A formula is rejected only for a check that it really fails, and I'm told which.
 6. A formula that contains more of my fragments is never ranked below one that contains fewer, unless
    the output says that a fragment's search was cut short.
+7. A formula is rejected for its isotopes just when it passes the bonding checks and a prediction is
+   outside what's allowed. Rounding and overflow never decide that.
+8. Giving isotope peaks only moves formulas from kept to rejected. None disappears, and those still kept
+   stay in the same order.
+9. Without `--isotopes`, the table's `plus1` and `plus2` and the other isotope options change no answer.
 
 ## Other rules
+- The bonding checks are Senior's, with one valence for an element, and don't apply to fragments.
+- A fragment that's heavier than the molecule isn't refused, and is searched like any other.
+- Rejected formulas count toward `--max-formulas`, including those that isotopes reject.
 - A mass that's exactly on the edge of the tolerance fits.
 - Parts per million are of the measured mass. An error is positive if that's above the formula's mass.
 - A number with too many decimal places is refused, and not rounded. A tolerance in ppm may have 6.
@@ -36,7 +32,16 @@
 - A fragment may have fewer atoms than the table's `min`, and may be the whole molecule.
 - A fragment marked `?` doesn't raise a formula's rank, but does count toward `--min-fragments`.
 - `--min-fragments` above the number of fragments is refused, as is `--min-dbe` above `--max-dbe`.
-- A formula that fails a bonding check is listed with each one that it fails, and isn't tried on fragments.
+- A formula that fails a bonding check is listed with each one that it fails, and isn't tried on fragments
+  or isotopes. `--min-dbe` and `--max-dbe` are bonding checks too.
+- A formula that isotopes reject has a line for each peak that doesn't fit, M+1 first. It's still tried on
+  the fragments, and if it also fails `--min-fragments`, those lines follow.
+- Isotope figures are printed to 2 places, a half to the even digit, but compared exactly. So the figures
+  of a narrow miss may look as if they fit.
+- With `--isotopes`, every row needs `plus1` and `plus2`, even if M+2 is left off or the row's `max` is 0.
+- Spaces around a height are ignored. An empty height, as in `100,10,`, is refused.
+- An `--isotope-tolerance` or `--isotope-floor` that isn't from 0 to 100 is refused, even without
+  `--isotopes`.
 - Rejected formulas are in the same order as ranked ones: by fragments, and then by error.
 - A search that's cut short lists the formulas it met first, which have the fewest of the heavy elements.
 - If the output's reader stops early, as `head` does, the exit code is 3 and there's no message.
