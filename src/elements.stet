@@ -13,7 +13,19 @@ pub data Element { symbol: Symbol, mass: Mass, valence: Valence, min: Count, max
 
 Element is csv.Csv
 
-pub type TableError = no_elements | repeated(symbol: Text, line: Int) | hidden_rows(line: Int)
+pub type Percent = Decimal(6)
+pub type Share = Percent where 0 <= it <= 1000, "must be from 0 to 1,000"
+
+// How common an element's isotopes one and two daltons heavier are, in percent of the listed one.
+pub data Abundance { symbol: Symbol, plus1: Share, plus2: Share }
+
+Abundance is csv.Csv
+
+pub type TableError =
+  | no_elements
+  | repeated(symbol: Text, line: Int)
+  | hidden_rows(line: Int)
+  | no_isotope_column(name: Text)
 
 pub TableError is Shown {
   fn text(self) -> Text {
@@ -21,6 +33,8 @@ pub TableError is Shown {
       :no_elements => "the table has no elements"
       :repeated(symbol, line) => "{symbol} is in the table twice, on line {line}"
       :hidden_rows(line) => "a quote hides the rows after it, on line {line}"
+      :no_isotope_column(name) =>
+        "{name}: there's no column with this name, and --isotopes needs it"
     }
   }
 }
@@ -34,11 +48,16 @@ fn could_hide_a_row(cells: [Text]) -> Bool {
   cells.sum(cell => if cell.has('\n') { cell.count(",") } else { 0 }) >= commas_in_a_row
 }
 
-// Returns the elements from lightest to heaviest, which is the quickest order to search in.
-pub fn read_table(text: Str) -> List<Element> {
-  var reader = csv.named_reader(text, ','), elements = List<Element>()
+fn open_table(text: Str) -> csv.Reader {
+  var reader = csv.named_reader(text, ',')
   if could_hide_a_row(reader.names) { fail TableError.hidden_rows(reader.line) }
   reader.rename_columns(name => name.trim().lower_ascii())
+  reader
+}
+
+// Returns the elements from lightest to heaviest, which is the quickest order to search in.
+pub fn read_table(text: Str) -> List<Element> {
+  var reader = open_table(text), elements = List<Element>()
   while reader.next() {
     if could_hide_a_row(reader.row) { fail TableError.hidden_rows(reader.line) }
     element = reader.decode<Element>(csv.RecordOptions { trim_cells: true })
@@ -52,4 +71,27 @@ pub fn read_table(text: Str) -> List<Element> {
   if elements.is_empty() { fail TableError.no_elements }
   elements.sort_by(element => (element.mass, element.symbol[..]))
   elements
+}
+
+// Reads the isotope columns of the text that `table` was read from, and puts them in its order.
+pub fn read_abundances(text: Str, table: [Element]) -> List<Abundance> {
+  claim if succeeds { are_for(result, table) }
+
+  var reader = open_table(text), rows = List<Abundance>()
+  for name in ["plus1", "plus2"] {
+    if not reader.names.has(name) { fail TableError.no_isotope_column(name) }
+  }
+
+  while reader.next() {
+    rows.push(reader.decode<Abundance>(csv.RecordOptions { trim_cells: true }))
+  }
+
+  table.map(element => {
+    rows.first_where(row => row.symbol == element.symbol) else panic("each element has a row")
+  })
+}
+
+pub spec fn are_for(abundances: [Abundance], table: [Element]) -> Bool {
+  abundances.size == table.size
+    and every i, element in table { abundances[i].symbol == element.symbol }
 }

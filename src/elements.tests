@@ -85,3 +85,42 @@ test "no digit of a mass is lost" (whole: Whole, fraction: Fraction) {
   table = read_table("{header}C,{whole}.{fraction.zero_pad(12)},4,0,9\n")
   expect table[0].mass.units == whole * 1_000_000_000_000 + fraction
 }
+
+const isotope_header = "symbol,mass,valence,min,max,plus1,plus2\n"
+
+fn abundances_in(text: Str) -> List<Abundance> { read_abundances(text, read_table(text)) }
+
+fn abundance_refusal(text: Str) -> Text {
+  _ = abundances_in(text) catch e { return "{e}" }
+  "accepted"
+}
+
+test "abundances are read exactly, and in the order of the elements" {
+  text = "Plus2, symbol,mass,valence,min,max, PLUS1\n1000, B,11,3,0,2, 0\n0.000001,H,1,1,0,9,999.999999\n"
+  expect abundances_in(text) == [
+    Abundance { symbol: "H", plus1: 999.999999, plus2: 0.000001 },
+    Abundance { symbol: "B", plus1: 0, plus2: 1000 },
+  ]
+}
+
+test "a bad abundance is refused by its column, but only if abundances are asked for" {
+  (cell, reason) = each(
+    ("", "is empty, but must be a number with at most 6 decimal places"),
+    (" ", "is empty, but must be a number with at most 6 decimal places"),
+    ("n/a", "must be a number with at most 6 decimal places"),
+    ("0.0000001", "must be a number with at most 6 decimal places"),
+    ("-0.000001", "must be from 0 to 1,000"),
+    ("1000.000001", "must be from 0 to 1,000"),
+  )
+
+  (column, cells) = each(("plus1", "{cell},0"), ("plus2", "0,{cell}"))
+  text = "{isotope_header}H,1,1,0,9,0,0\nC,12,4,0,0,{cells}\n"
+  expect abundance_refusal(text) == "{column}: {reason}, on line 3"
+  expect read_table(text) == read_table("{header}H,1,1,0,9\nC,12,4,0,0\n")
+}
+
+expect abundance_refusal("{header}C,12,4,0,9\n")
+  == "plus1: there's no column with this name, and --isotopes needs it"
+
+expect abundance_refusal("symbol,mass,valence,min,max,plus1\nC,12,4,0,9,1\n")
+  == "plus2: there's no column with this name, and --isotopes needs it"
