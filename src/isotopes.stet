@@ -1,18 +1,103 @@
-// Predicts the peaks one and two daltons above a molecule's, M+1 and M+2.
+// Compares a formula with the peaks one and two daltons above the molecule's, M+1 and M+2.
 //
-// The largest tables and counts give predictions that don't fit in 128 bits, so they're big
-// integers.
+// The largest tables and counts give figures that don't fit in 128 bits, so these are big integers.
 import big { Integer }
-import ./elements { Abundance, Count }
+import ./elements { Abundance, Count, Percent }
 
 pub table Shift | label: Str {
   plus1         | "M+1"
   plus2         | "M+2"
 }
 
-// A prediction is a whole number of 10^-14 percent, which holds the product of two shares divided
-// by 100. A share is a whole number of 10^-6 percent.
-const units_per_share = 100_000_000
+pub type Signal = Decimal(6)  // This is in any unit.
+pub type Height = Signal where 0 <= it <= 1_000_000_000_000
+pub type BaseHeight = Height where it > 0
+pub data Peak { shift: Shift, height: Height }
+
+// The base is M's height. The peaks are M+1 and then, if it was given, M+2.
+pub data Heights { base: BaseHeight, peaks: List<Peak> }
+
+Heights is Shown {
+  fn text(self) -> Text { "{@base}{@peaks.map(peak => ",{peak.height}").join("")}" }
+}
+
+pub Heights is FromText {
+  misfit = "must be two or three heights, such as 100,16.4,2.8, each from 0 to 10^12 with at most 6 decimal places, and the first above 0"
+
+  fn read(text: Str) -> Heights? {
+    var heights = List<Height>()
+    for cell in text.split(',') { heights.push(try Height.of(try Signal.read(cell.trim()))) }
+
+    peaks: List<Peak> = match heights {
+      [_, one] => [Peak { shift: :plus1, height: one }]
+      [_, one, two] => [Peak { shift: :plus1, height: one }, Peak { shift: :plus2, height: two }]
+      else => return none
+    }
+
+    Heights { base: try BaseHeight.of(heights[0]), peaks }
+  }
+}
+
+pub type Leeway = Percent where 0 <= it <= 100, "must be from 0 to 100"
+
+// What was measured, and all that's needed to compare a formula with it.
+pub data Isotopes {
+  abundances: List<Abundance>,  // in the order of the table's elements
+  heights: Heights,
+  tolerance: Leeway,  // in percent of a peak's measured value
+  floor: Leeway,      // in points
+}
+
+// Figures are counted in units of 10^-14 percent, since those hold the product of two Percents
+// divided by 100. A step is a Percent's last place.
+const units_per_percent = 100_000_000_000_000
+const units_per_step = 100_000_000
+
+// Returns the peaks that are further from the formula's predictions than is allowed.
+pub fn Isotopes.misfits(self, formula: [Count]) -> List<Peak> {
+  claim result == @heights.peaks.filter(peak => not @is_allowed(formula, peak))
+
+  @heights.peaks.filter(peak => not @fits(formula, peak))
+}
+
+fn Isotopes.fits(self, formula: [Count], peak: Peak) -> Bool {
+  claim result == @is_allowed(formula, peak)
+
+  prediction = predict(@abundances, formula, peak.shift).mul_int(@heights.base.units)
+  prediction.sub(scaled_value(peak)).abs().compare(@scaled_margin(peak)) <= 0
+}
+
+// A peak's measured value and its margin are kept multiplied by M's height, so they're whole.
+fn scaled_value(peak: Peak) -> Integer {
+  Integer.from_int(peak.height.units).mul_int(100 * units_per_percent)
+}
+
+fn Isotopes.scaled_margin(self, peak: Peak) -> Integer {
+  relative = i128(@tolerance.units) * peak.height.units
+  absolute = i128(@floor.units) * @heights.base.units
+  Integer.from_i128(max(relative, absolute)).mul_int(units_per_step)
+}
+
+// These three round a figure to hundredths of a percent, only so that it can be shown.
+
+pub fn Isotopes.rounded_value(self, peak: Peak) -> Integer {
+  hundredths(scaled_value(peak), @heights.base.units)
+}
+
+pub fn Isotopes.rounded_margin(self, peak: Peak) -> Integer {
+  hundredths(@scaled_margin(peak), @heights.base.units)
+}
+
+pub fn Isotopes.rounded_prediction(self, formula: [Count], peak: Peak) -> Integer {
+  hundredths(predict(@abundances, formula, peak.shift), 1)
+}
+
+fn hundredths(scaled: Integer, scale: Int) -> Integer {
+  require scale > 0
+
+  hundredth = Integer.from_int(scale).mul_int(units_per_percent / 100)
+  scaled.div_rounded(hundredth, :half_even) else panic("the scale is above 0")
+}
 
 fn predict(abundances: [Abundance], formula: [Count], shift: Shift) -> Integer {
   require formula.size == abundances.size
@@ -31,12 +116,23 @@ fn predict(abundances: [Abundance], formula: [Count], shift: Shift) -> Integer {
   }
 
   match shift {
-    :plus1 => ones.mul_int(units_per_share)
-    :plus2 => twos.mul_int(units_per_share).add(pairs)
+    :plus1 => ones.mul_int(units_per_step)
+    :plus2 => twos.mul_int(units_per_step).add(pairs)
   }
 }
 
 // The rest of this file defines the terms that the claims use.
+
+// The prediction is within `tolerance` percent of the measured value, which is 100 * height / base,
+// or within `floor` points of it. The distance is in percent, times 10^14 * base.
+pub spec fn Isotopes.is_allowed(self, formula: [Count], peak: Peak) -> Bool {
+  (base, height) = (@heights.base.units, peak.height.units)
+  prediction = predicted(atoms_of(@abundances, formula, formula.size), peak.shift)
+  measured = 100_000_000_000_000 * 100 * height
+  distance = max(prediction * base - measured, measured - prediction * base)
+  100 * 1_000_000 * distance <= @tolerance.units * measured
+    or 1_000_000 * distance <= @floor.units * 100_000_000_000_000 * base
+}
 
 // Has one item for each of the formula's atoms of the first `end` elements.
 pub spec fn atoms_of(abundances: [Abundance], formula: [Count], end: Int) -> [Abundance] {
