@@ -3,6 +3,7 @@ import ./bonding { Bonds, Checks, Fault, describes, has_fault }
 import ./elements { Count, Element }
 import ./formulas { Formula, is_part_of, is_within_limits, units_of, weighs }
 import ./fragments { Fragment, Support }
+import ./isotopes { Isotopes, Peak }
 import ./masses { Mass, Tolerance, Units }
 import ./search { Budget, Cutoff, Match }
 
@@ -14,13 +15,18 @@ pub data Question {
   fragment_tolerance: Tolerance,
   checks: Checks,
   min_fragments: Size,
+  isotopes: Isotopes?,
   budget: Budget,
 }
+
+// Why a formula doesn't match the spectrum: the isotope peaks that it doesn't fit, and whether it
+// has fewer fragments than are required.
+pub data Mismatch { peaks: List<Peak>, has_too_few_fragments: Bool }
 
 // A list of supports has one for each fragment.
 pub type Verdict =
   | kept(List<Support>)
-  | too_few_fragments(List<Support>)
+  | mismatched(List<Support>, Mismatch)
   | badly_bonded(List<Fault>)
 
 pub data Candidate {
@@ -37,7 +43,7 @@ pub fn Candidate.score(self) -> Int {
   claim result == contained(self)
 
   match @verdict {
-    :kept(supports) | :too_few_fragments(supports) => supports.count(one => one is :contains(_))
+    :kept(supports) | :mismatched(supports, _) => supports.count(one => one is :contains(_))
     :badly_bonded(_) => 0
   }
 }
@@ -149,7 +155,11 @@ fn judge(question: Question, decomposed: [Fragment], formula: [Count], bonds: Bo
   // A fragment whose search was cut short gets the benefit of the doubt.
   supports = decomposed.map(fragment => fragment.support(formula))
   possible = supports.count(support => support is not :lacks)
-  if possible < question.min_fragments { :too_few_fragments(supports) } else { :kept(supports) }
+  has_too_few_fragments = possible < question.min_fragments
+  peaks = if question.isotopes is some(measured) { measured.misfits(formula) } else { [] }
+  if peaks.is_empty() and not has_too_few_fragments { return :kept(supports) }
+
+  :mismatched(supports, Mismatch { peaks, has_too_few_fragments })
 }
 
 // The rest of this file defines the terms that the claims use.
@@ -178,7 +188,7 @@ pub spec fn may_precede(first: Candidate, second: Candidate) -> Bool {
 // A formula that fails a bonding check isn't tried on the fragments.
 pub spec fn contained(candidate: Candidate) -> Int {
   match candidate.verdict {
-    :kept(supports) | :too_few_fragments(supports) =>
+    :kept(supports) | :mismatched(supports, _) =>
       supports.count(one => one is not :lacks | :unknown)
     :badly_bonded(_) => 0
   }
@@ -203,7 +213,7 @@ pub spec fn is_right(question: Question, decomposed: [Fragment], candidate: Cand
 pub spec fn is_rejected(verdict: Verdict) -> Bool {
   match verdict {
     :kept(_) => false
-    :too_few_fragments(_) => true
+    :mismatched(_, mismatch) => mismatch.peaks.size > 0 or mismatch.has_too_few_fragments
     :badly_bonded(faults) => faults.size > 0
   }
 }
@@ -220,14 +230,24 @@ pub spec fn is_fair(
     :badly_bonded(faults) => faults.size > 0 and every fault: Fault {
       faults.has(fault) == has_fault(bonds, question.checks, fault)
     }
-    :kept(supports) | :too_few_fragments(supports) => {
-      possible = supports.count(one => one is not :lacks)
-      (verdict is :kept(_)) == (possible >= question.min_fragments)
+    :kept(supports) | :mismatched(supports, _) => {
+      has_too_few = supports.count(one => one is not :lacks) < question.min_fragments
+      misfits = missed_peaks(question, formula)
+      (verdict is :kept(_)) == (misfits.size == 0 and not has_too_few)
+        and (if verdict is :mismatched(_, mismatch) {
+          mismatch.peaks == misfits and mismatch.has_too_few_fragments == has_too_few
+        })
         and (every fault: Fault { not has_fault(bonds, question.checks, fault) })
         and supports.size == decomposed.size
         and every i, support in supports { is_true(question, decomposed[i], formula, support) }
     }
   }
+}
+
+// The isotope peaks, in order, whose predictions for the formula are outside what's allowed.
+pub spec fn missed_peaks(question: Question, formula: [Count]) -> [Peak] {
+  measured = question.isotopes else return []
+  measured.heights.peaks.filter(peak => not measured.is_allowed(formula, peak))
 }
 
 // A fragment supports a formula only by a part of it, which is the closest of those that were

@@ -18,6 +18,7 @@ fn ask(
     fragment_tolerance: tolerance,
     checks: Checks {},
     min_fragments: 0,
+    isotopes: none,
     budget: plenty,
   }
 }
@@ -45,6 +46,7 @@ fn question_of(case: Case) -> Question {
       max_dbe: case.max_dbe.map(dbe => u32(dbe)),
     },
     min_fragments: case.min_fragments,
+    isotopes: none,
     budget: Budget { ..plenty, formulas: case.max_formulas else plenty.formulas },
   }
 }
@@ -56,7 +58,7 @@ fn expect_rows(question: Question, candidates: [Candidate], rows: [Row]) {
     expect candidate.distance == (Daltons(rows[i].molecule.mass) - question.mass).abs().units
     match candidate.verdict {
       :badly_bonded(faults) => expect faults == rows[i].faults
-      :kept(supports) | :too_few_fragments(supports) => {
+      :kept(supports) | :mismatched(supports, _) => {
         expect rows[i].faults == []
         expect rows[i].marks == supports.map(support => match support {
           :contains(piece) => formulas.name(question.table, piece)

@@ -4,6 +4,7 @@ import system
 import ./analysis { Question, is_cut_short }
 import ./bonding { Checks, Rule }
 import ./elements
+import ./isotopes { Heights, Isotopes, Leeway }
 import ./masses { Mass, Tolerance }
 import ./report
 import ./search { Budget }
@@ -19,6 +20,9 @@ data Options {
   min_dbe: u32?,  // reject formulas with fewer rings and double bonds
   max_dbe: u32?,  // reject formulas with more rings and double bonds
   min_fragments: Size = 0,  // reject formulas that contain fewer of the fragments
+  isotopes: Heights?,  // the heights of the peaks, for a table with the columns plus1 and plus2
+  isotope_tolerance: Leeway = 10,  // how far off a prediction may be, in percent of its peak
+  isotope_floor: Leeway = 0.5,  // the same in points, if that's more
   max_formulas: Size = 100_000,  // cut a search short if it finds more than this
   max_steps: Size = 1_000_000_000,  // cut a search short after trying this many atom counts
 } where (min_dbe else 0) <= (max_dbe else u32.max_value()), "--min-dbe is above --max-dbe"
@@ -29,7 +33,10 @@ Options is cli.Cli {
   elements as "-e --elements FILE",
   tolerance as "-t --tolerance AMOUNT",
   fragment_tolerance as "--fragment-tolerance AMOUNT",
-  skip as "--skip"
+  skip as "--skip",
+  isotopes as "--isotopes M,M+1[,M+2]",
+  isotope_tolerance as "--isotope-tolerance PERCENT",
+  isotope_floor as "--isotope-floor POINTS"
 }
 
 const exit_cut_short: u8 = 1
@@ -63,6 +70,10 @@ spec fn asks(options: Options, question: Question) -> Bool {
     and question.checks.min_dbe == options.min_dbe
     and question.checks.max_dbe == options.max_dbe
     and question.min_fragments == options.min_fragments
+    and question.isotopes?.heights == options.isotopes
+    and (if question.isotopes is some(measured) {
+      measured.tolerance == options.isotope_tolerance and measured.floor == options.isotope_floor
+    })
     and question.budget.formulas == options.max_formulas
     and question.budget.steps == options.max_steps
 }
@@ -71,6 +82,7 @@ spec fn asks(options: Options, question: Question) -> Bool {
 spec fn is_bad_input() -> Bool {
   io.read_text failed _
     or elements.read_table failed _
+    or elements.read_abundances failed _
     or any cli.read<Options>(_, _, _, _, _) returned options {
       options.min_fragments > Set.of(options.fragments).size
     }
@@ -90,6 +102,20 @@ fn main() -> u8 {
         path == options.elements.path() and contents == text
       }
     }
+  }
+
+  // The abundances are read for that table from that text, and only if there are isotope peaks.
+  claim before analysis.analyze(question) {
+    if question.isotopes is some(measured) {
+      any elements.read_abundances(_, table) returned abundances {
+        table == question.table and abundances == measured.abundances
+      }
+    }
+  }
+
+  claim before elements.read_abundances(text, table) {
+    (any cli.read<Options>(_, _, _, _, _) returned options { options.isotopes is not none })
+      and any elements.read_table(source) returned read { source == text and read == table }
   }
 
   // A command line that was read is answered, unless the input is bad.
@@ -128,6 +154,16 @@ fn main() -> u8 {
     return complain(exit_bad_input, "{options.elements.text()}: {e}")
   }
 
+  var measured: Isotopes? = none
+  if options.isotopes is some(heights) {
+    abundances = elements.read_abundances(text, table) catch e {
+      return complain(exit_bad_input, "{options.elements.text()}: {e}")
+    }
+
+    (tolerance, floor) = (options.isotope_tolerance, options.isotope_floor)
+    measured = Isotopes { abundances, heights, tolerance, floor }
+  }
+
   question = Question {
     table,
     mass: options.mass,
@@ -136,6 +172,7 @@ fn main() -> u8 {
     fragment_tolerance: options.fragment_tolerance else options.tolerance,
     checks: Checks { skipped: options.skip, min_dbe: options.min_dbe, max_dbe: options.max_dbe },
     min_fragments: options.min_fragments,
+    isotopes: measured,
     budget: Budget { formulas: options.max_formulas, steps: options.max_steps },
   }
 

@@ -1,25 +1,28 @@
 // Puts an answer into words and tables. Numbers are only ever rounded here, to be shown.
 part proofs/report
 
+import big { Integer }
 import unicode
 import ./analysis { Answer, Candidate, Question, contained, is_cut_short, is_rejected }
 import ./bonding { Bonds, Fault }
 import ./formulas
 import ./fragments { Fragment, Support }
+import ./isotopes { Isotopes, Peak }
 import ./masses { Daltons, Mass, Units, exact_text }
 import ./search { Budget, Cutoff }
 
 type ShownMass = Decimal(6)
 
-const ranking_alignments: List<unicode.Align> = [:right, :left, :right, :right, :right]
 const rejection_alignments: List<unicode.Align> = [:left, :right, :right, :left]
-const first_piece_column = 6
+const first_peak_column = 5
 
 pub fn write(question: Question, answer: Answer) -> Text {
   claim if is_cut_short(answer) { result.contains("\nCUT SHORT ") }
   claim result.starts_with(summary(question, answer))
   claim if answer.ranked.size > 0 {
-    result.contains(unicode.format_table(ranking_rows(question, answer.ranked), ranking_alignments))
+    result.contains(
+      unicode.format_table(ranking_rows(question, answer.ranked), ranking_alignments(question))
+    )
   }
 
   claim if answer.rejected.size > 0 {
@@ -28,7 +31,9 @@ pub fn write(question: Question, answer: Answer) -> Text {
 
   var sections: List<Text> = [summary(question, answer)]
   if not answer.ranked.is_empty() {
-    sections.push(unicode.format_table(ranking_rows(question, answer.ranked), ranking_alignments))
+    sections.push(
+      unicode.format_table(ranking_rows(question, answer.ranked), ranking_alignments(question))
+    )
   }
 
   if not answer.rejected.is_empty() {
@@ -61,7 +66,9 @@ fn summary(question: Question, answer: Answer) -> Text {
     text.add(lines)
   }
 
-  text
+  lines = isotope_summary(question)
+  proof joining_keeps(text, lines, "\nCUT SHORT ")
+  text + lines
 }
 
 fn fragment_summary(question: Question, fragment: Fragment) -> Text {
@@ -79,6 +86,17 @@ fn fragment_summary(question: Question, fragment: Fragment) -> Text {
   text
 }
 
+fn isotope_summary(question: Question) -> Text {
+  measured = question.isotopes else return ""
+  var text = ""
+  for peak in measured.heights.peaks {
+    text.add("Isotope {peak.shift.label} {figure_text(measured.rounded_value(peak))}%, ")
+    text.add("within {figure_text(measured.rounded_margin(peak))} points.\n")
+  }
+
+  text
+}
+
 fn cutoff_text(cutoff: Cutoff, budget: Budget) -> Text {
   match cutoff {
     :too_many_formulas => "at --max-formulas {budget.formulas}"
@@ -86,15 +104,33 @@ fn cutoff_text(cutoff: Cutoff, budget: Budget) -> Text {
   }
 }
 
+// The ranking has a column for each of these.
+fn peaks_of(question: Question) -> [Peak] {
+  if question.isotopes is some(measured) { measured.heights.peaks } else { [] }
+}
+
+spec fn score_column(question: Question) -> Int { first_peak_column + peaks_of(question).size }
+
+fn ranking_alignments(question: Question) -> List<unicode.Align> {
+  var alignments: List<unicode.Align> = [:right, :left, :right, :right, :right]
+  alignments.grow_by(peaks_of(question).size, :right)
+  alignments
+}
+
 fn ranking_rows(question: Question, candidates: [Candidate]) -> List<List<Text>> {
   // Below the header, each formula has one row, in order and numbered from 1.
   claim result.size == 1 + candidates.size
   claim every i, candidate in candidates { result[i + 1] == ranked_row(question, i + 1, candidate) }
+  claim every i, peak in peaks_of(question) {
+    result[0].get(first_peak_column + i) == peak_heading(peak)
+  }
+
   claim every i, mass in question.fragment_masses {
-    result[0].get(first_piece_column + i) == exact_text(mass)
+    result[0].get(score_column(question) + 1 + i) == exact_text(mass)
   }
 
   var header: List<Text> = ["Rank", "Formula", "Mass", "Error/ppm", "DBE"]
+  for peak in peaks_of(question) { header.push(peak_heading(peak)) }
   if not question.fragment_masses.is_empty() { header.push("Fragments") }
   for mass in question.fragment_masses { header.push(exact_text(mass)) }
 
@@ -104,17 +140,25 @@ fn ranking_rows(question: Question, candidates: [Candidate]) -> List<List<Text>>
   rows
 }
 
+fn peak_heading(peak: Peak) -> Text { "{peak.shift.label}/%" }
+
 fn ranked_row(question: Question, rank: Int, candidate: Candidate) -> List<Text> {
   // The row has the formula's own name and numbers, and under each fragment its own piece.
   claim result.size >= 5 and result[0] == "{rank}" and result[1] == candidate.name
   claim result[2] == mass_text(candidate.units)
   claim result[3] == error_text(question.mass, candidate.units)
   claim result[4] == halved(2 + candidate.bonds.ends - 2 * candidate.bonds.atoms)
+  claim if question.isotopes is some(measured) {
+    every i, peak in measured.heights.peaks {
+      result.get(first_peak_column + i) == prediction_text(measured, candidate, peak)
+    }
+  }
+
   claim if candidate.verdict is :kept(supports) and question.fragment_masses.size > 0 {
-    result.size == first_piece_column + supports.size
-      and result[5] == "{contained(candidate)} of {supports.size}"
+    result.size == score_column(question) + 1 + supports.size
+      and result[score_column(question)] == "{contained(candidate)} of {supports.size}"
       and every i, support in supports {
-        result[first_piece_column + i] == support_text(question, support)
+        result[score_column(question) + 1 + i] == support_text(question, support)
       }
   }
 
@@ -125,6 +169,10 @@ fn ranked_row(question: Question, rank: Int, candidate: Candidate) -> List<Text>
     error_text(question.mass, candidate.units),
     halved(candidate.bonds.spare_ends()),
   ]
+
+  if question.isotopes is some(measured) {
+    for peak in measured.heights.peaks { row.push(prediction_text(measured, candidate, peak)) }
+  }
 
   :kept(supports) = candidate.verdict else panic("only kept formulas are ranked")
   if not question.fragment_masses.is_empty() { row.push("{candidate.score()} of {supports.size}") }
@@ -200,30 +248,64 @@ fn reasons(question: Question, decomposed: [Fragment], candidate: Candidate) -> 
       and every i, fault in faults { result[i] == fault_text(fault, candidate.bonds) }
   }
 
-  // The first line is followed by one for each fragment that's lacking, and none that's unknown.
-  claim if candidate.verdict is :too_few_fragments(supports) and supports.size == decomposed.size {
-    result.size == 1 + supports.count(support => support is :lacks)
-      and result[0].starts_with("min-fragments: has {contained(candidate)} of")
-      and every i, fragment in decomposed {
-        if supports[i] is :lacks { result.has(lack_text(question, fragment, candidate)) }
+  // Each peak that doesn't fit has a line, and any lines about fragments follow.
+  claim if candidate.verdict is :mismatched(supports, mismatch) {
+    result.size >= mismatch.peaks.size
+      and (every i, peak in mismatch.peaks { result[i] == misfit_text(question, candidate, peak) })
+      and if mismatch.has_too_few_fragments {
+        result[mismatch.peaks.size..] == shortage_lines(question, decomposed, candidate, supports)
+      } else {
+        result.size == mismatch.peaks.size
       }
   }
 
   match candidate.verdict {
     :kept(_) => panic("only rejected formulas have reasons")
     :badly_bonded(faults) => faults.map(fault => fault_text(fault, candidate.bonds))
-    :too_few_fragments(supports) => {
-      var lines: List<Text> = [
-        "min-fragments: has {candidate.score()} of the {question.min_fragments} required",
-      ]
-
-      for i, fragment in decomposed {
-        if supports[i] is :lacks { lines.push(lack_text(question, fragment, candidate)) }
+    :mismatched(supports, mismatch) => {
+      var lines = mismatch.peaks.map(peak => misfit_text(question, candidate, peak))
+      if mismatch.has_too_few_fragments {
+        lines.append(shortage_lines(question, decomposed, candidate, supports))
       }
 
       lines
     }
   }
+}
+
+fn misfit_text(question: Question, candidate: Candidate, peak: Peak) -> Text {
+  claim result.starts_with("isotopes: {peak.shift.label} would be ")
+
+  measured = question.isotopes else panic("only a peak that was given can be missed")
+  prediction = prediction_text(measured, candidate, peak)
+  value = figure_text(measured.rounded_value(peak))
+  "isotopes: {peak.shift.label} would be {prediction}%, not {value}%"
+}
+
+fn shortage_lines(
+  question: Question,
+  decomposed: [Fragment],
+  candidate: Candidate,
+  supports: [Support],
+) -> List<Text> {
+  // The first line is followed by one for each fragment that's lacking, and none that's unknown.
+  claim result.size > 0 and result[0].starts_with("min-fragments: has {contained(candidate)} of")
+  claim if supports.size == decomposed.size {
+    result.size == 1 + supports.count(support => support is :lacks)
+      and every i, fragment in decomposed {
+        if supports[i] is :lacks { result.has(lack_text(question, fragment, candidate)) }
+      }
+  }
+
+  var lines: List<Text> = [
+    "min-fragments: has {candidate.score()} of the {question.min_fragments} required",
+  ]
+
+  for i, fragment in decomposed {
+    if supports[i] is :lacks { lines.push(lack_text(question, fragment, candidate)) }
+  }
+
+  lines
 }
 
 fn lack_text(question: Question, fragment: Fragment, candidate: Candidate) -> Text {
@@ -260,6 +342,15 @@ fn fault_text(fault: Fault, bonds: Bonds) -> Text {
     :dbe_below(least) => "min-dbe: {halved(bonds.spare_ends())} is below {least}"
     :dbe_above(most) => "max-dbe: {halved(bonds.spare_ends())} is above {most}"
   }
+}
+
+fn prediction_text(measured: Isotopes, candidate: Candidate, peak: Peak) -> Text {
+  figure_text(measured.rounded_prediction(candidate.formula, peak))
+}
+
+fn figure_text(hundredths: Integer) -> Text {
+  digits = hundredths.decimal().pad_start(3, '0')
+  "{digits[..digits.size - 2]}.{digits[digits.size - 2..]}"
 }
 
 fn halved(number: Int) -> Text {
