@@ -1,3 +1,5 @@
+import ./elements { Percent }
+import ./isotopes { Heights }
 import ./masses { Daltons }
 import ./model { Case, Row }
 import ./samples { chnops }
@@ -34,8 +36,10 @@ expect best_name(305.1991, [136.0524, 169.1467]) == "C18H27NO3"         // capsa
 fn tolerance_of(margin: model.Margin) -> Tolerance { Tolerance.read(margin.text()) else never }
 
 fn question_of(case: Case) -> Question {
+  table = elements.read_table(case.csv())
+  abundances = elements.read_abundances(case.csv(), table)
   Question {
-    table: elements.read_table(case.csv()),
+    table,
     mass: Daltons(case.mass),
     tolerance: tolerance_of(case.margin),
     fragment_masses: case.peaks.map(peak => Daltons(peak)),
@@ -46,7 +50,12 @@ fn question_of(case: Case) -> Question {
       max_dbe: case.max_dbe.map(dbe => u32(dbe)),
     },
     min_fragments: case.min_fragments,
-    isotopes: none,
+    isotopes: case.spectrum.map(spectrum => Isotopes {
+      abundances,
+      heights: Heights.read(spectrum.text()) else never,
+      tolerance: Percent(case.isotope_tolerance else 10),
+      floor: case.isotope_floor.map(points => Percent(points)) else 0.5,
+    }),
     budget: Budget { ..plenty, formulas: case.max_formulas else plenty.formulas },
   }
 }
@@ -56,6 +65,8 @@ fn expect_rows(question: Question, candidates: [Candidate], rows: [Row]) {
   for i, candidate in candidates {
     expect candidate.score() == rows[i].score()
     expect candidate.distance == (Daltons(rows[i].molecule.mass) - question.mass).abs().units
+    missed = if candidate.verdict is :mismatched(_, mismatch) { mismatch.peaks } else { [] }
+    expect missed.map(peak => "{peak.shift.label}") == rows[i].missed.map(one => "M+{one.shift}")
     match candidate.verdict {
       :badly_bonded(faults) => expect faults == rows[i].faults
       :kept(supports) | :mismatched(supports, _) => {
@@ -86,3 +97,28 @@ fn expect_same_as_model(case: Case) {
 test "keeps, ranks and rejects what a plain model does" (case: Case) { expect_same_as_model(case) }
 
 test "agrees with the model on each mass" { expect_same_as_model(model.busy_case(each(1..=140))) }
+
+test "agrees with the model on each mass, with isotope peaks" {
+  expect_same_as_model(model.busy_isotope_case(each(1..=140)))
+}
+
+// Returns how many formulas are still kept, and how many were moved.
+fn expect_only_moves(case: Case) -> (Int, Int) {
+  narrowed = analyze(question_of(case))
+  plain = analyze(question_of(Case { ..case, spectrum: none }))
+  expect narrowed.ranked == plain.ranked.filter(one => narrowed.ranked.has(one))
+
+  moved = plain.ranked.filter(one => not narrowed.ranked.has(one))
+  expect narrowed.rejected.map(one => one.name).sorted()
+    == (plain.rejected + moved).map(one => one.name).sorted()
+  (narrowed.ranked.size, moved.size)
+}
+
+test "isotope peaks only move formulas from kept to rejected" (case: Case) {
+  _ = expect_only_moves(case)
+}
+
+test "the busy cases have formulas that are moved, beside several that stay in order" {
+  counts = List.filled_by(140, i => expect_only_moves(model.busy_isotope_case(i + 1)))
+  expect counts.count(((kept, moved)) => kept >= 2 and moved >= 1) >= 10
+}

@@ -408,6 +408,9 @@ fn arguments_for(case: Case) -> Text {
   if case.min_dbe is some(dbe) { words.add(" --min-dbe {dbe}") }
   if case.max_dbe is some(dbe) { words.add(" --max-dbe {dbe}") }
   if case.min_fragments > 0 { words.add(" --min-fragments {case.min_fragments}") }
+  if case.spectrum is some(spectrum) { words.add(" --isotopes {spectrum.text()}") }
+  if case.isotope_tolerance is some(percent) { words.add(" --isotope-tolerance {percent}") }
+  if case.isotope_floor is some(points) { words.add(" --isotope-floor {points}") }
   if case.max_formulas is some(room) { words.add(" --max-formulas {room}") }
   words
 }
@@ -443,6 +446,12 @@ test "prints what a plain model does, and exits as it does" (case: Case) with sc
 test "prints what the model does for each mass" with scenarios {
   with_tool(() => {
     for mass in 1..=140 { expect_same_as_model(model.busy_case(mass)) }
+  })
+}
+
+test "prints what the model does for each mass, with isotope peaks" with scenarios {
+  with_tool(() => {
+    for mass in 1..=140 { expect_same_as_model(model.busy_isotope_case(mass)) }
   })
 }
 

@@ -4,20 +4,30 @@ import ./bonding { Fault, Rule }
 import ./search { Cutoff }
 
 // The model's atoms weigh whole daltons, so ties and totals on a window's edge are common.
-pub data Atom { symbol: Text, mass: Int, valence: Int, max: Int }
+pub data Atom { symbol: Text, mass: Int, valence: Int, max: Int, plus1: Int, plus2: Int }
 
 pub const atoms: List<Atom> = [
-  Atom { symbol: "H", mass: 1, valence: 1, max: 8 },
-  Atom { symbol: "C", mass: 12, valence: 4, max: 3 },
-  Atom { symbol: "N", mass: 14, valence: 3, max: 2 },
-  Atom { symbol: "O", mass: 16, valence: 2, max: 2 },
-  Atom { symbol: "Cl", mass: 35, valence: 1, max: 1 },
+  Atom { symbol: "H", mass: 1, valence: 1, max: 8, plus1: 1, plus2: 0 },
+  Atom { symbol: "C", mass: 12, valence: 4, max: 3, plus1: 5, plus2: 0 },
+  Atom { symbol: "N", mass: 14, valence: 3, max: 2, plus1: 2, plus2: 1 },
+  Atom { symbol: "O", mass: 16, valence: 2, max: 2, plus1: 3, plus2: 2 },
+  Atom { symbol: "Cl", mass: 35, valence: 1, max: 1, plus1: 0, plus2: 8 },
 ]
 
 pub type Whole = Int where 1 <= it <= 140  // The heaviest formula weighs 139.
 pub type Few = Int where 0 <= it <= 3
 pub type Margin = daltons(Few) | fortieths(Few)  // A fortieth is 25,000 ppm.
 pub type Room = Int where 0 <= it <= 12
+pub type Base = Int where 1 <= it <= 8
+pub type Height = Int where 0 <= it <= 100
+pub type Leeway = Int where 0 <= it <= 100
+
+// M's height is in hundreds, so that the others are often near a prediction.
+pub data Spectrum { hundreds: Base, plus1: Height, plus2: Height? }
+
+pub fn Spectrum.text(self) -> Text {
+  "{100 * @hundreds},{@plus1}{@plus2.map(height => ",{height}") else ""}"
+}
 
 // All that a user can choose, apart from --max-steps.
 pub data Case {
@@ -30,6 +40,9 @@ pub data Case {
   min_dbe: Few?,
   max_dbe: Few?,
   min_fragments: Few,
+  spectrum: Spectrum?,
+  isotope_tolerance: Leeway?,
+  isotope_floor: Leeway?,
   max_formulas: Room?,
 }
 
@@ -45,8 +58,17 @@ pub fn busy_case(mass: Whole) -> Case {
     min_dbe: none,
     max_dbe: 3,
     min_fragments: 2,
+    spectrum: none,
+    isotope_tolerance: none,
+    isotope_floor: none,
     max_formulas: none,
   }
+}
+
+// The peaks grow with the mass, so that some formulas fit them and some don't.
+pub fn busy_isotope_case(mass: Whole) -> Case {
+  spectrum = Spectrum { hundreds: 1, plus1: 4 + mass / 6, plus2: mass / 16 }
+  Case { ..busy_case(mass), spectrum, isotope_tolerance: 25, isotope_floor: 2 }
 }
 
 fn Case.least(self, atom: Atom) -> Int {
@@ -55,9 +77,10 @@ fn Case.least(self, atom: Atom) -> Int {
 
 // The rows aren't in order of mass, as a user's needn't be.
 pub fn Case.csv(self) -> Text {
-  var text = "symbol,mass,valence,min,max\n"
+  var text = "symbol,mass,valence,min,max,plus1,plus2\n"
   for atom in atoms.sorted_by(one => one.symbol[..]) {
-    text.add("{atom.symbol},{atom.mass},{atom.valence},{@least(atom)},{atom.max}\n")
+    text.add("{atom.symbol},{atom.mass},{atom.valence},{@least(atom)},{atom.max},")
+    text.add("{atom.plus1},{atom.plus2}\n")
   }
 
   text
@@ -140,6 +163,48 @@ fn Case.faults(self, molecule: Molecule) -> List<Fault> {
   faults
 }
 
+// An exact number of percent.
+pub data Fraction { top: Int, bottom: Int }
+
+fn Fraction.is_at_most(self, other: Fraction) -> Bool { @top * other.bottom <= other.top * @bottom }
+
+// The peak that's `shift` daltons above the molecule's.
+pub data Reading { shift: Int, value: Fraction, allowed: Fraction }
+
+pub fn Case.readings(self) -> List<Reading> {
+  spectrum = @spectrum else return []
+  var heights: List<Int> = [spectrum.plus1]
+  if spectrum.plus2 is some(height) { heights.push(height) }
+
+  floor = Fraction { top: @isotope_floor.map(points => 2 * points) else 1, bottom: 2 }
+  List.filled_by(heights.size, i => {
+    value = Fraction { top: 100 * heights[i], bottom: 100 * spectrum.hundreds }
+    share = Fraction { top: value.top * (@isotope_tolerance else 10), bottom: value.bottom * 100 }
+    Reading { shift: i + 1, value, allowed: if share.is_at_most(floor) { floor } else { share } }
+  })
+}
+
+pub fn Molecule.prediction(self, shift: Int) -> Fraction {
+  var all = List<Atom>()
+  for i, atom in atoms { all.grow_by(@counts[i], atom) }
+  if shift == 1 {
+    return Fraction { top: all.sum(atom => atom.plus1), bottom: 1 }
+  }
+
+  var top = 100 * all.sum(atom => atom.plus2)
+  for i, atom in all {
+    for other in all[..i] { top += atom.plus1 * other.plus1 }
+  }
+
+  Fraction { top, bottom: 100 }
+}
+
+fn Reading.allows(self, molecule: Molecule) -> Bool {
+  prediction = molecule.prediction(@shift)
+  difference = prediction.top * @value.bottom - @value.top * prediction.bottom
+  Fraction { top: difference.abs(), bottom: prediction.bottom * @value.bottom }.is_at_most(@allowed)
+}
+
 // What one search finds, closest first.
 pub data Found { mass: Int, molecules: List<Molecule>, cutoff: Cutoff? }
 
@@ -155,7 +220,7 @@ fn Case.search(self, mass: Int, fitting: [Molecule], met_by_last_step: Int?) -> 
 }
 
 // A mark is what's shown under a fragment: the name of a piece, "-" or "?".
-pub data Row { molecule: Molecule, faults: List<Fault>, marks: List<Text> }
+pub data Row { molecule: Molecule, faults: List<Fault>, missed: List<Reading>, marks: List<Text> }
 
 fn mark(molecule: Molecule, fragment: Found) -> Text {
   if fragment.molecules.first_where(piece => molecule.holds(piece)) is some(piece) {
@@ -166,6 +231,10 @@ fn mark(molecule: Molecule, fragment: Found) -> Text {
 }
 
 pub fn Row.score(self) -> Int { @marks.count(one => one is not "-" | "?") }
+
+pub fn Case.has_enough_fragments(self, row: Row) -> Bool {
+  row.marks.count(one => one != "-") >= @min_fragments
+}
 
 pub data Expected { whole: Found, fragments: List<Found>, kept: List<Row>, rejected: List<Row> }
 
@@ -184,9 +253,16 @@ pub fn Case.expected(self, limit: StepLimit = StepLimit {}) -> Expected {
   for molecule in whole.molecules {
     faults = @faults(molecule)
     marks = if faults.is_empty() { fragments.map(one => mark(molecule, one)) } else { [] }
-    is_kept = faults.is_empty() and marks.count(one => one != "-") >= @min_fragments
+    missed = if faults.is_empty() {
+      @readings().filter(one => not one.allows(molecule))
+    } else {
+      []
+    }
+
+    row = Row { molecule, faults, missed, marks }
+    is_kept = faults.is_empty() and missed.is_empty() and @has_enough_fragments(row)
     edit rows = if is_kept { kept } else { rejected }
-    rows.push(Row { molecule, faults, marks })
+    rows.push(row)
   }
 
   Expected { whole, fragments, kept: @best_first(kept), rejected: @best_first(rejected) }

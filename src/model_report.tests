@@ -1,6 +1,6 @@
 // What the command has to print for the model's answer. This too calls none of the program's code.
 import ./bonding { Fault }
-import ./model { Case, Expected, Found, Molecule, Row, atoms }
+import ./model { Case, Expected, Found, Fraction, Molecule, Row, atoms }
 
 pub fn write(case: Case, max_steps: Int, expected: Expected) -> Text {
   var text = "Mass {case.mass} Da, within {case.margin.text()}: "
@@ -13,6 +13,10 @@ pub fn write(case: Case, max_steps: Int, expected: Expected) -> Text {
     text.add(warning(case, max_steps, fragment, "a formula marked ? may contain this fragment"))
   }
 
+  for one in case.readings() {
+    text.add("Isotope M+{one.shift} {figure(one.value)}%, within {figure(one.allowed)} points.\n")
+  }
+
   if expected.kept.size > 0 { text.add("\n{ranking(case, expected.kept)}") }
   if expected.rejected.size > 0 { text.add("\n{rejections(case, expected)}") }
   text
@@ -20,6 +24,14 @@ pub fn write(case: Case, max_steps: Int, expected: Expected) -> Text {
 
 fn counted(formulas: Int) -> Text {
   if formulas == 1 { "1 formula" } else { "{formulas} formulas" }
+}
+
+fn figure(percent: Fraction) -> Text {
+  below = 100 * percent.top / percent.bottom
+  hundredths = [below, below + 1].min_by(
+    near => ((near * percent.bottom - 100 * percent.top).abs(), near % 2)
+  ) else never
+  "{hundredths / 100}.{(hundredths % 100).zero_pad(2)}"
 }
 
 fn warning(case: Case, max_steps: Int, found: Found, risk: Str) -> Text {
@@ -33,24 +45,31 @@ fn warning(case: Case, max_steps: Int, found: Found, risk: Str) -> Text {
 
 fn ranking(case: Case, kept: [Row]) -> Text {
   var header: List<Text> = ["Rank", "Formula", "Mass", "Error/ppm", "DBE"]
+  for one in case.readings() { header.push("M+{one.shift}/%") }
   if case.peaks.size > 0 { header.push("Fragments") }
   var lines: List<List<Text>> = [header + case.peaks.map(peak => "{peak}")]
   for i, row in kept {
     var cells: List<Text> = ["{i + 1}"]
     cells.append(first_cells(case, row.molecule))
     cells.push(dbe(row.molecule))
+    for one in case.readings() { cells.push(figure(row.molecule.prediction(one.shift))) }
     if case.peaks.size > 0 { cells.push("{row.score()} of {case.peaks.size}") }
     lines.push(cells + row.marks)
   }
 
-  line_up(lines, [0, 2, 3, 4])
+  line_up(lines, case.readings().map(one => 4 + one.shift) + [0, 2, 3, 4])
 }
 
 fn rejections(case: Case, expected: Expected) -> Text {
   var lines: List<List<Text>> = [["Rejected", "Mass", "Error/ppm", "Why"]]
   for row in expected.rejected {
     var reasons = row.faults.map(fault => fault_line(fault, row.molecule))
-    if reasons.is_empty() {
+    for one in row.missed {
+      prediction = figure(row.molecule.prediction(one.shift))
+      reasons.push("isotopes: M+{one.shift} would be {prediction}%, not {figure(one.value)}%")
+    }
+
+    if row.faults.is_empty() and not case.has_enough_fragments(row) {
       reasons.push("min-fragments: has {row.score()} of the {case.min_fragments} required")
       for i, mark in row.marks {
         if mark == "-" { reasons.push(lack_line(expected.fragments[i], row.molecule)) }
