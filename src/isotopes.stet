@@ -1,6 +1,8 @@
 // Compares a formula with the peaks one and two daltons above the molecule's, M+1 and M+2.
 //
 // The largest tables and counts give figures that don't fit in 128 bits, so these are big integers.
+part proofs/isotopes
+
 import big { Integer }
 import ./elements { Abundance, Count, Percent }
 
@@ -105,6 +107,11 @@ fn predict(abundances: [Abundance], formula: [Count], shift: Shift) -> Integer {
 
   var ones = Integer.from_int(0), twos = Integer.from_int(0), pairs = Integer.from_int(0)
   for i, count in formula {
+    invariant ones.value() == atoms_of(abundances, formula, i).sum(atom => atom.plus1.units)
+    invariant twos.value() == atoms_of(abundances, formula, i).sum(atom => atom.plus2.units)
+    invariant pairs.value() == pair_products(atoms_of(abundances, formula, i))
+
+    proof adding_like_atoms(atoms_of(abundances, formula, i), abundances[i], count)
     if count == 0 { continue }
 
     // These atoms pair with each other, and with all the earlier ones.
@@ -137,8 +144,11 @@ pub spec fn Isotopes.is_allowed(self, formula: [Count], peak: Peak) -> Bool {
 // Has one item for each of the formula's atoms of the first `end` elements.
 pub spec fn atoms_of(abundances: [Abundance], formula: [Count], end: Int) -> [Abundance] {
   if end <= 0 or end > abundances.size or end > formula.size { return [] }
-  atoms_of(abundances, formula, end - 1)
-    + range_list(0, formula[end - 1]).map(_ => abundances[end - 1])
+  with_more(atoms_of(abundances, formula, end - 1), abundances[end - 1], formula[end - 1])
+}
+
+pub spec fn with_more(atoms: [Abundance], atom: Abundance, count: Int) -> [Abundance] {
+  if count <= 0 { atoms } else { with_more(atoms, atom, count - 1) + [atom] }
 }
 
 // The prediction, atom by atom, in units of 10^-14 percent.
