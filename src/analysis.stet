@@ -1,4 +1,6 @@
 // Answers the user's question: finds the formulas, checks them and ranks them.
+part proofs/analysis
+
 import ./bonding { Bonds, Checks, Fault, describes, has_fault }
 import ./elements { Count, Element }
 import ./formulas { Formula, is_part_of, is_within_limits, units_of, weighs }
@@ -101,6 +103,18 @@ pub fn analyze(question: Question) -> Answer {
   claim (result.ranked + result.rejected).all_distinct(one => one.formula)
   claim is_in_order(result.ranked) and is_in_order(result.rejected)
 
+  // These leave nothing open about the ranking, so that two answers can be compared.
+  claim every one in result.ranked + result.rejected { search.lists(searched.matches, one.formula) }
+  claim every found in searched.matches {
+    any one in result.ranked + result.rejected { one.formula == found.formula }
+  }
+
+  claim every one in result.ranked + result.rejected {
+    has_own_supports(result.fragments, one.formula, one.verdict)
+  }
+
+  claim has_ties_as_found(result.ranked, searched.matches)
+
   window = masses.window(question.mass, question.tolerance)
   outcome = search.find(question.table, window, question.budget)
   decomposed = question.fragment_masses.map(mass => {
@@ -114,11 +128,52 @@ pub fn analyze(question: Question) -> Answer {
   Answer { ranked, rejected, cutoff: outcome.cutoff, fragments: decomposed }
 }
 
+// Giving isotope peaks only moves formulas from kept to rejected.
+pub proof fn isotopes_only_reject(question: Question) {
+  claim if analyze(question) returns narrowed {
+    if analyze(Question { ..question, isotopes: none }) returns plain {
+      has_same_formulas(narrowed, plain)
+        and (every one in narrowed.ranked { plain.ranked.has(one) })
+        and keeps_order(narrowed.ranked, plain.ranked)
+    }
+  }
+
+  plain_question = Question { ..question, isotopes: none }
+  if analyze(question) returns narrowed {
+    if analyze(plain_question) returns plain {
+      prove narrowed.fragments == plain.fragments
+      prove has_same_formulas(narrowed, plain)
+      prove every one in narrowed.ranked { plain.ranked.has(one) } by {
+        prove every other in plain.ranked + plain.rejected {
+          if other.formula == one.formula { other == one }
+        } by {
+          is_judged_alike(question, plain.fragments, one, other)
+        }
+      }
+
+      matches = search.find(
+        question.table,
+        masses.window(question.mass, question.tolerance),
+        question.budget,
+      ).matches
+      same_order(narrowed.ranked, plain.ranked, matches)
+    }
+  }
+}
+
 // Returns the kept formulas and the rejected ones.
 fn rank(take candidates: List<Candidate>) -> (List<Candidate>, List<Candidate>) {
   claim is_permutation(result.0 + result.1, old candidates)
   claim is_in_order(result.0)
   claim is_in_order(result.1)
+  claim every j in 0..result.0.size {
+    every i in 0..j {
+      if may_precede(result.0[j], result.0[i]) {
+        appears_before(old candidates, result.0[i], result.0[j])
+      }
+    }
+  }
+
   claim every one in result.0 { one.verdict is :kept(_) }
   claim every one in result.1 { one.verdict is not :kept(_) }
 
@@ -147,6 +202,7 @@ fn assess(question: Question, decomposed: [Fragment], found: Match) -> Candidate
 fn judge(question: Question, decomposed: [Fragment], formula: [Count], bonds: Bonds) -> Verdict {
   proved require are_decomposed(question, decomposed), is_within_limits(question.table, formula)
   claim is_fair(question, decomposed, formula, bonds, result)
+  claim has_own_supports(decomposed, formula, result)
 
   // Most formulas end here, which saves trying every piece of every fragment on them.
   faults = bonding.faults(bonds, question.checks)
@@ -183,6 +239,42 @@ pub spec fn may_precede(first: Candidate, second: Candidate) -> Bool {
   if contained(first) != contained(second) { return contained(first) > contained(second) }
   if first.distance != second.distance { return first.distance < second.distance }
   first.name <= second.name
+}
+
+pub spec fn has_same_formulas(answer: Answer, other: Answer) -> Bool {
+  answer.ranked.size + answer.rejected.size == other.ranked.size + other.rejected.size
+    and every theirs in other.ranked + other.rejected {
+      any ours in answer.ranked + answer.rejected { ours.formula == theirs.formula }
+    }
+}
+
+pub spec fn has_own_supports(decomposed: [Fragment], formula: [Count], verdict: Verdict) -> Bool {
+  match verdict {
+    :kept(supports) | :mismatched(supports, _) =>
+      supports == decomposed.map(fragment => fragment.support(formula))
+    :badly_bonded(_) => true
+  }
+}
+
+// Any two of the few are in the same order among all.
+pub spec fn keeps_order(few: [Candidate], all: [Candidate]) -> Bool {
+  every j in 0..few.size {
+    every i in 0..j { appears_before(all, few[i], few[j]) }
+  }
+}
+
+// Formulas that nothing else tells apart are in the order that the search found them.
+pub spec fn has_ties_as_found(candidates: [Candidate], matches: [Match]) -> Bool {
+  every j in 0..candidates.size {
+    every i in 0..j {
+      if may_precede(candidates[j], candidates[i]) {
+        any late in 0..matches.size {
+          matches[late].formula == candidates[j].formula
+            and any early in 0..late { matches[early].formula == candidates[i].formula }
+        }
+      }
+    }
+  }
 }
 
 // A formula that fails a bonding check isn't tried on the fragments.
