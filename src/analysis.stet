@@ -142,7 +142,6 @@ pub proof fn isotopes_only_reject(question: Question) {
   if analyze(question) returns narrowed {
     if analyze(plain_question) returns plain {
       prove narrowed.fragments == plain.fragments
-      prove has_same_formulas(narrowed, plain)
       prove every one in narrowed.ranked { plain.ranked.has(one) } by {
         prove every other in plain.ranked + plain.rejected {
           if other.formula == one.formula { other == one }

@@ -15,9 +15,6 @@ proof fn adding_like_atoms(atoms: [Abundance], added: Abundance, count: Int) {
 
   if count > 0 {
     adding_like_atoms(atoms, added, count - 1)
-    spec others = with_more(atoms, added, count - 1)
-    prove all[..all.size - 1] == others
-    prove pair_products(all) == pair_products(others) + share * (ones + (count - 1) * share)
     prove count * (count - 1) / 2 == (count - 1) * (count - 2) / 2 + (count - 1)
   }
 }
