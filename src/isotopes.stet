@@ -24,7 +24,8 @@ Heights is Shown {
 }
 
 pub Heights is FromText {
-  misfit = "must be two or three heights, such as 100,16.4,2.8, each from 0 to 10^12 with at most 6 decimal places, and the first above 0"
+  misfit = "must be two or three heights, such as 100,16.4,2.8, each from 0 to 10^12"
+    + " with at most 6 decimal places, and the first above 0"
 
   fn read(text: Str) -> Heights? {
     var heights = List<Height>()

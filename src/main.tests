@@ -271,6 +271,31 @@ test "isotope peaks tell quercetin from a formula with the same fragments" with 
   )
 }
 
+test "the example table's isotopes leave two formulas for rutin, as in the README" with scenarios {
+  with_tool(() => {
+    arguments = "610.1541 464.0955 302.0427 -e chnops.csv -t 2ppm"
+    expect run_command(arguments).stdout.contains("\n  11  C27H30O16 ")
+
+    result = run_command("{arguments} --isotopes 184000,55500,14200")
+    expect result.exit_code == 0 and result.stdout.starts_with("""
+      Mass 610.1541 Da, within 2 ppm: 2 formulas kept, 98 rejected.
+      Fragment 464.0955 Da, within 2 ppm: 62 formulas.
+      Fragment 302.0427 Da, within 2 ppm: 17 formulas.
+      Isotope M+1 30.16%, within 3.02 points.
+      Isotope M+2 7.72%, within 0.77 points.
+
+      Rank  Formula            Mass  Error/ppm  DBE  M+1/%  M+2/%  Fragments  464.0955   302.0427
+         1  C28H26N4O12  610.154722      -1.02   18  32.50   7.58  2 of 2     C21H20O12  C15H10O7
+         2  C27H30O16    610.153385      +1.17   13  30.16   7.68  2 of 2     C21H20O12  C15H10O7
+
+      Rejected               Mass  Error/ppm  Why
+      C20H30N6O14S     610.154071      +0.05  isotopes: M+1 would be 25.49%, not 30.16%
+                                              isotopes: M+2 would be 10.48%, not 7.72%
+      C25H28N10O3P2S   610.154180      -0.13  isotopes: M+2 would be 10.03%, not 7.72%
+      """)
+  })
+}
+
 test "M+2 isn't checked or shown if it's left off" with scenarios {
   expect_report(
     chno_rows,

@@ -19,17 +19,17 @@ has() {
 header=symbol,mass,valence,min,max
 
 cat > ten.csv <<END
-$header
-C,12,4,1,200
-H,1.00782503223,1,0,400
-N,14.00307400443,3,0,30
-O,15.99491461957,2,0,60
-P,30.97376199842,3,0,5
-S,31.9720711744,2,0,5
-F,18.99840316273,1,0,10
-Cl,34.968852682,1,0,5
-Br,78.9183376,1,0,3
-Si,27.97692653465,4,0,3
+$header,plus1,plus2
+C,12,4,1,200,1.0816,0
+H,1.00782503223,1,0,400,0.0115,0
+N,14.00307400443,3,0,30,0.3653,0
+O,15.99491461957,2,0,60,0.0381,0.2055
+P,30.97376199842,3,0,5,0,0
+S,31.9720711744,2,0,5,0.7896,4.4742
+F,18.99840316273,1,0,10,0,0
+Cl,34.968852682,1,0,5,0,31.9958
+Br,78.9183376,1,0,3,0,97.2775
+Si,27.97692653465,4,0,3,5.0801,3.3527
 END
 
 # Rutin is found among ten elements, with all three of its fragments.
@@ -63,3 +63,26 @@ awk -v header=$header 'BEGIN {
 }' > all.csv
 run 1 5000.001000000001 -e all.csv -t 0Da --max-steps 100000000
 has '^CUT SHORT at --max-steps'
+
+# A billion atoms of every symbol, with the largest shares. M+2 takes more than 128 bits to work out.
+awk -v header=$header 'BEGIN {
+  print header ",plus1,plus2"
+  for (i = 0; i < 702; i++) {
+    symbol = sprintf("%c", 65 + i % 26) (i < 26 ? "" : sprintf("%c", 96 + int(i / 26)))
+    print symbol ",0.000000000001,2,1000000000,1000000000,1000,1000"
+  }
+}' > rich.csv
+exactly="0.702 -e rich.csv -t 0Da --isotope-tolerance 0 --isotope-floor 0"
+run 0 $exactly --isotopes 0.000001,7020000
+has '^ +1 +C1000000000H1000000000A.* 702000000000000.00$'
+run 0 $exactly --isotopes 0.000001,7020000.000001
+has 'isotopes: M\+1 would be 702000000000000.00%, not 702000000000100.00%$'
+run 0 0.702 -e rich.csv -t 0Da --isotope-tolerance 100 --isotope-floor 100 \
+  --isotopes 0.000001,1000000000000,1000000000000
+has '^Isotope M\+2 100000000000000000000.00%, within 100000000000000000000.00 points.$'
+has 'isotopes: M\+2 would be 2464019999997192000000000000.00%, not 100000000000000000000.00%$'
+
+# With the bonding checks off, some 400,000 formulas are tried on paclitaxel's isotope peaks.
+run 0 853.330955 -e ten.csv -t 2ppm --max-formulas 1000000 --isotopes 100,52.3,16.3 \
+  --skip parity --skip connected --skip partners
+has '^ +1 +C47H51NO14 '
