@@ -92,6 +92,9 @@ pub fn Isotopes.rounded_margin(self, peak: Peak) -> Integer {
 }
 
 pub fn Isotopes.rounded_prediction(self, formula: [Count], peak: Peak) -> Integer {
+  spec exact = predicted(atoms_of(@abundances, formula, formula.size), peak.shift)
+  claim big.is_rounded_quotient(result.value(), exact, 1_000_000_000_000, :half_even)
+
   hundredths(predict(@abundances, formula, peak.shift), 1)
 }
 
