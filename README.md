@@ -1,7 +1,8 @@
 # Formulas From a Mass
 
 `formulas` finds the whole numbers of atoms that could add up to a measured molecular mass. It applies
-your bonding checks, ranks the formulas by the fragments they can contain, and explains each rejection.
+your bonding checks and any isotope peaks, ranks the formulas by the fragments they can contain, and
+explains each rejection.
 
 Build it with `stet build -o tmp/formulas`. Then give it the molecule's mass, any fragments' masses, a
 table of elements and a tolerance. This is caffeine:
@@ -25,13 +26,53 @@ Under each fragment is the closest piece of the formula that was found to have i
 there's none, and `?` that none was found before the search was cut short. A `?` doesn't raise a formula's
 rank, so a complete search may rank it higher.
 
+## Isotope peaks
+Above 350 Da, many formulas contain every fragment. The peaks one and two daltons above the molecule's, M+1
+and M+2, help to tell them apart. Here rutin, C27H30O16, was measured 1.2 ppm too high, and by its mass and
+fragments it's 11th of 26. The heights of M, M+1 and M+2 leave it one of two:
+
+    $ tmp/formulas 610.1541 464.0955 302.0427 -e examples/chnops.csv -t 2ppm --isotopes 184000,55500,14200
+    Mass 610.1541 Da, within 2 ppm: 2 formulas kept, 98 rejected.
+    Fragment 464.0955 Da, within 2 ppm: 62 formulas.
+    Fragment 302.0427 Da, within 2 ppm: 17 formulas.
+    Isotope M+1 30.16%, within 3.02 points.
+    Isotope M+2 7.72%, within 0.77 points.
+
+    Rank  Formula            Mass  Error/ppm  DBE  M+1/%  M+2/%  Fragments  464.0955   302.0427
+       1  C28H26N4O12  610.154722      -1.02   18  32.50   7.58  2 of 2     C21H20O12  C15H10O7
+       2  C27H30O16    610.153385      +1.17   13  30.16   7.68  2 of 2     C21H20O12  C15H10O7
+
+    Rejected               Mass  Error/ppm  Why
+    C20H30N6O14S     610.154071      +0.05  isotopes: M+1 would be 25.49%, not 30.16%
+                                            isotopes: M+2 would be 10.48%, not 7.72%
+    C25H28N10O3P2S   610.154180      -0.13  isotopes: M+2 would be 10.03%, not 7.72%
+    ...
+
+- A peak's measured value is its height in percent of M's. For M+1, 55,500 is 30.16% of 184,000.
+- A formula's M+1 is the sum of the table's `plus1` over its atoms. Rutin's is
+  27 × 1.0816 + 30 × 0.0115 + 16 × 0.0381 = 30.16.
+- Its M+2 is the sum of `plus2` over its atoms, plus, for each pair of its atoms, the product of their
+  `plus1` divided by 100. Rutin's is 3.29 + 4.39 = 7.68.
+- A prediction may be off by 10% of the measured value or by 0.5 points, whichever is more, and the edge
+  fits. For M+1 that's 3.02 points. With `--isotope-tolerance 5` it's 1.51, and only rutin is kept.
+
+The peaks only reject formulas, and don't change the order of those that are kept. There are two limits:
+- Each height has to cover all that's at that whole mass. If your instrument splits M+2 into several peaks,
+  such as one for sulfur-34 and one for two carbon-13 atoms, add them up.
+- Isotopes lighter than the listed one, as boron has, aren't counted.
+
 ## What you give it
 **Masses** are in daltons, with up to 12 decimal places, and at most 1,000,000. They're all neutral
 masses, so take 1.007276 off the m/z of an [M+H]+ peak, and add it to that of an [M-H]- peak.
 
 **The table** is a CSV file like [examples/chnops.csv](examples/chnops.csv). Each row has an element's
 `symbol`, the `mass` of one atom, its `valence` (the bonds it forms, 1 to 255), and the `min` and `max`
-number of its atoms in the molecule (up to a billion).
+number of its atoms in the molecule (up to a billion). With `--isotopes`, each row also needs `plus1` and
+`plus2`: how common the element's isotopes one and two daltons heavier are, in percent of the listed one,
+from 0 to 1,000. An empty cell isn't 0. Without `--isotopes`, those columns are ignored.
+
+**Heights** are in any one unit, from 0 to 10^12, and M's is above 0. They may have up to 6 decimal places,
+as may `plus1`, `plus2` and the other two isotope options.
 
 | Option | What it does |
 |-|-|
@@ -39,6 +80,9 @@ number of its atoms in the molecule (up to a billion).
 | `-t`, `--tolerance AMOUNT` | Says how far off a mass may be, as in `5ppm` or `0.002Da`. |
 | `--fragment-tolerance AMOUNT` | Gives the fragments a tolerance of their own. |
 | `--min-fragments N` | Rejects a formula that contains fewer of the fragments, and says what it lacks. |
+| `--isotopes M,M+1,M+2` | Gives the peaks' heights, and rejects a formula that doesn't fit them. M+2 may be left off. |
+| `--isotope-tolerance PERCENT` | Says how far off a prediction may be, in percent of the measured value, from 0 to 100 (10). |
+| `--isotope-floor POINTS` | Allows this many points if that's more, from 0 to 100 (0.5). |
 | `--min-dbe N`, `--max-dbe N` | Rejects a formula whose DBE is outside this range. |
 | `--skip parity` | Allows the valences to add up to an odd number, as a radical's do. |
 | `--skip connected` | Allows too few bonds to hold the atoms together, as in a salt or a hydrate. |
@@ -49,7 +93,8 @@ number of its atoms in the molecule (up to a billion).
 The molecule and each fragment have a search of their own. One that's cut short prints a line that starts
 with `CUT SHORT`. Most runs take under a second. When the molecule and a fragment each have 100,000
 formulas, comparing them takes about half a second, or 3 with the bonding checks off. A million
-formulas with six fragments take about 20 seconds and 2 GB of memory.
+formulas with six fragments take about 20 seconds and 2 GB of memory, or several minutes with the
+bonding checks off. Isotope peaks add about 3 seconds for each million formulas that pass those checks.
 
 It exits with 0 after a complete search (even if nothing fits), 1 if one was cut short, 2 for bad input,
 and 3 if its output couldn't be written in full. A crash gives 101, or 102 if memory ran out.
@@ -69,13 +114,19 @@ These hold for any table, masses and options, in each run that ends without a cr
   search was cut short and none of the pieces that were found fits it.
 - A formula is rejected just when it fails one of your checks, and it does fail each check that's named.
   For `--min-fragments`, a fragment marked `?` counts in its favor.
+- A formula is rejected for its isotopes just when it passes the bonding checks and a prediction is outside
+  what's allowed, and just those peaks are named. That's decided exactly, by the sums over each atom and
+  each pair of atoms.
+- Giving isotope peaks only moves formulas from kept to rejected. None disappears or is added, and those
+  still kept have the same pieces and stay in the same order. Without them, none is rejected for isotopes.
 - A formula that's found to contain more fragments comes first, then a closer mass, and then an earlier
   name. That goes for the rejected formulas too, where one that fails a bonding check counts as having none.
 
 **The report**
-- The ranking has a row for each kept formula, in order, with its own name, numbers and pieces.
+- The ranking has a row for each kept formula, in order, with its own name, numbers, predictions and pieces.
 - Each rejected formula has its own name and numbers, in order, and a row for each reason: each bonding
-  check that it fails, by name, or else `min-fragments` and each fragment that it lacks.
+  check that it fails, by name, or else each isotope peak that it doesn't fit and then, if it has too few
+  fragments, `min-fragments` and each fragment that it lacks.
 - Both tables are in the report. These proofs stop at the cells: how a name or a number is spelled, the
   rest of a reason's words and the lining up of the columns are only tested.
 
@@ -83,7 +134,8 @@ These hold for any table, masses and options, in each run that ends without a cr
 - It answers, or else it exits with 2 because the table couldn't be read or was refused, or because
   `--min-fragments` is above the number of fragments. Which tables are refused is only tested.
 - It answers for the masses and options that it read, with each fragment's mass once, and for the table
-  that it read from the whole of the file that you named.
+  that it read from the whole of the file that you named. It reads `plus1` and `plus2` only if you gave
+  `--isotopes`, and from the same text.
 - When it answers, it prints all of the report, or else the writing failed and it exits with 3.
 - If the report was written and any search was cut short, it has a line that starts with `CUT SHORT`, and
   the exit code is 1. If none was cut short, the exit code is 0.
@@ -91,10 +143,11 @@ These hold for any table, masses and options, in each run that ends without a cr
 ## What's only tested
 The command's whole output and exit code are compared with those of a plain model, which weighs every
 formula of a small table. That test draws each option. The model is told where `--max-steps` stopped a search.
-- Reading the command line and the table, with every digit of a mass, and refusing bad input.
-- Hill order, the rounding of masses and errors, the report's wording and its layout.
-- The counts at the top of the report, and that just the searches which were cut short each have a
-  `CUT SHORT` line that names the right limit.
+- Reading the command line and the table, with every digit of a mass, a height or an abundance, and
+  refusing bad input.
+- Hill order, the rounding of masses, errors and measured peaks, the report's wording and its layout.
+- The counts and the isotope lines at the top of the report, and that just the searches which were cut
+  short each have a `CUT SHORT` line that names the right limit.
 - Which formulas a search that's cut short has met, and which of two equally close pieces is shown.
 - That a full disk or a closed pipe is noticed, and so gives exit code 3.
 - That the remainder tables save work, and that comparing formulas with fragments is quick.
