@@ -1,7 +1,11 @@
 # Notes
 
 ## Open questions about the spec
-There are none.
+1. Should `--rank-isotopes` put a smaller miss above more fragments? Its ticket says that a smaller miss
+   ranks higher, but doesn't mention fragments, and rule 6 says that more fragments never rank lower. The two
+   clash when a formula has a smaller miss and fewer fragments than another. For now rule 6 wins, so the miss
+   orders the formulas that were found to contain equally many fragments. That's so even if a fragment's
+   search was cut short. If the miss should come first, rule 6 needs an exception for the switch.
 
 ## Rules that must always hold
 1. Every formula within my limits and tolerance is found, unless the output says it was cut short.
@@ -13,9 +17,14 @@ There are none.
    the output says that a fragment's search was cut short.
 7. A formula is rejected for its isotopes just when it passes the bonding checks and a prediction is
    outside what's allowed. Rounding and overflow never decide that.
-8. Giving isotope peaks only moves formulas from kept to rejected. None disappears, and those still kept
-   stay in the same order.
+8. Giving isotope peaks only moves formulas from kept to rejected. None disappears, and without
+   `--rank-isotopes` those still kept stay in the same order.
 9. Without `--isotopes`, the table's `plus1` and `plus2` and the other isotope options change no answer.
+10. With `--rank-isotopes`, of two kept formulas with equally many fragments, the one with the smaller miss
+    ranks higher. Those with equal misses are in the order that they have without the switch.
+11. Misses are compared exactly. Rounding and overflow never decide which is smaller.
+12. `--rank-isotopes` keeps and rejects the same formulas, with the same pieces and the same reasons. It
+    changes neither the summary nor the order of the rejected formulas.
 
 ## Other rules
 - The bonding checks are Senior's, with one valence for an element, and don't apply to fragments.
@@ -42,7 +51,7 @@ There are none.
 - Spaces around a height are ignored. An empty height, as in `100,10,`, is refused.
 - An `--isotope-tolerance` or `--isotope-floor` that isn't from 0 to 100 is refused, even without
   `--isotopes`.
-- Rejected formulas are in the same order as ranked ones: by fragments, and then by error.
+- Rejected formulas are in order of fragments, and then of error, even with `--rank-isotopes`.
 - A search that's cut short lists the formulas it met first, which have the fewest of the heavy elements.
 - If the output's reader stops early, as `head` does, the exit code is 3 and there's no message.
 - A symbol is a capital and at most one small letter, and may be in the table once. Other columns are
