@@ -66,11 +66,22 @@ pub fn Isotopes.misfits(self, formula: [Count]) -> List<Peak> {
 fn Isotopes.fits(self, formula: [Count], peak: Peak) -> Bool {
   claim result == @is_allowed(formula, peak)
 
-  prediction = predict(@abundances, formula, peak.shift).mul_int(@heights.base.units)
-  prediction.sub(scaled_value(peak)).abs().compare(@scaled_margin(peak)) <= 0
+  @scaled_distance(formula, peak).compare(@scaled_margin(peak)) <= 0
 }
 
-// A peak's measured value and its margin are kept multiplied by M's height, so they're whole.
+// Adds up how far each of the formula's predictions is from its peak's measured value.
+pub fn Isotopes.scaled_miss(self, formula: [Count]) -> Integer {
+  var miss = Integer.from_int(0)
+  for peak in @heights.peaks { miss = miss.add(@scaled_distance(formula, peak)) }
+  miss
+}
+
+fn Isotopes.scaled_distance(self, formula: [Count], peak: Peak) -> Integer {
+  prediction = predict(@abundances, formula, peak.shift).mul_int(@heights.base.units)
+  prediction.sub(scaled_value(peak)).abs()
+}
+
+// A scaled figure, such as a peak's measured value, is multiplied by M's height so that it's whole.
 fn scaled_value(peak: Peak) -> Integer {
   Integer.from_int(peak.height.units).mul_int(100 * units_per_percent)
 }
@@ -81,7 +92,7 @@ fn Isotopes.scaled_margin(self, peak: Peak) -> Integer {
   Integer.from_i128(max(relative, absolute)).mul_int(units_per_step)
 }
 
-// These three round a figure to hundredths of a percent, only so that it can be shown.
+// These four round a figure to hundredths of a percent, only so that it can be shown.
 
 pub fn Isotopes.rounded_value(self, peak: Peak) -> Integer {
   hundredths(scaled_value(peak), @heights.base.units)
@@ -96,6 +107,10 @@ pub fn Isotopes.rounded_prediction(self, formula: [Count], peak: Peak) -> Intege
   claim big.is_rounded_quotient(result.value(), exact, 1_000_000_000_000, :half_even)
 
   hundredths(predict(@abundances, formula, peak.shift), 1)
+}
+
+pub fn Isotopes.rounded_miss(self, formula: [Count]) -> Integer {
+  hundredths(@scaled_miss(formula), @heights.base.units)
 }
 
 fn hundredths(scaled: Integer, scale: Int) -> Integer {

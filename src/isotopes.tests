@@ -104,3 +104,30 @@ test "a prediction's half goes to the even digit too" {
   expect isotopes.rounded_prediction([3, 1], plus2).to_int() == 30   // 0.295
   expect isotopes.rounded_prediction([2, 4], plus2).to_int() == 106  // 1.065
 }
+
+// Carbon dioxide would have 2% and 0.5125%. The miss is in hundredths of a point.
+fn shown_miss(heights: Str) -> Text { measured(heights, 0, 0).rounded_miss([1, 2]).decimal() }
+
+test shown_miss {
+  "100,2,0.5125"                    => "0"
+  "100,2.3"                         => "30"
+  "100,1.7"                         => "30"
+  "100,2.3,0.2125"                  => "60"  // One above and one below don't cancel.
+  "100,2.004,0.5165"                => "1"   // It's the sum that's rounded.
+  "100,2.125"                       => "12"
+  "100,2.135"                       => "14"
+  "1000000000000,21250000000.00001" => "13"
+  "3,1"                             => "3133"
+}
+
+// C would have 1% and C3 would have 3%, so 2% is just between them.
+fn compare_misses(heights: Str) -> Int {
+  isotopes = measured(heights, 0, 0)
+  isotopes.scaled_miss([1, 0]).compare(isotopes.scaled_miss([3, 0]))
+}
+
+test compare_misses {
+  "1000000000000,19999999999.999999" => -1
+  "1000000000000,20000000000"        => 0
+  "1000000000000,20000000000.000001" => 1
+}
