@@ -1,6 +1,7 @@
 // Answers the user's question: finds the formulas, checks them and ranks them.
 part proofs/analysis
 
+import big { Integer }
 import ./bonding { Bonds, Checks, Fault, describes, has_fault }
 import ./elements { Count, Element }
 import ./formulas { Formula, is_part_of, is_within_limits, units_of, weighs }
@@ -18,6 +19,7 @@ pub data Question {
   checks: Checks,
   min_fragments: Size,
   isotopes: Isotopes?,
+  ranks_by_miss: Bool,  // This has no effect without isotopes.
   budget: Budget,
 }
 
@@ -123,8 +125,14 @@ pub fn analyze(question: Question) -> Answer {
 
   candidates = outcome.matches.map(found => assess(question, decomposed, found))
   spec unranked = candidates
-  (ranked, rejected) = rank(candidates)
-  proof permutation_distinct(ranked + rejected, unranked, one => one.formula)
+  (kept, rejected) = rank(candidates)
+  proof permutation_distinct(kept + rejected, unranked, one => one.formula)
+  ranked = if question.ranks_by_miss and question.isotopes is some(measured) {
+    rank_by_miss(measured, kept)
+  } else {
+    kept
+  }
+
   Answer { ranked, rejected, cutoff: outcome.cutoff, fragments: decomposed }
 }
 
@@ -179,6 +187,23 @@ fn rank(take candidates: List<Candidate>) -> (List<Candidate>, List<Candidate>) 
   candidates.sort_by(candidate => (-candidate.score(), candidate.distance, candidate.name[..]))
   kept = candidates.filter(candidate => candidate.verdict is :kept(_))
   (kept, candidates.filter(candidate => candidate.verdict is not :kept(_)))
+}
+
+// A miss is too slow to work out at each comparison.
+data Contender { candidate: Candidate, score: Int, miss: Integer }
+
+fn Contender.beats(self, other: Contender) -> Bool {
+  if @score != other.score { @score > other.score } else { @miss.compare(other.miss) < 0 }
+}
+
+// More fragments still rank higher, and then a smaller miss does. Ties stay as they were.
+fn rank_by_miss(measured: Isotopes, kept: [Candidate]) -> List<Candidate> {
+  var contenders = kept.map(candidate => {
+    Contender { candidate, score: candidate.score(), miss: measured.scaled_miss(candidate.formula) }
+  })
+
+  contenders.sort_with((one, other) => one.beats(other))
+  contenders.map(one => one.candidate)
 }
 
 fn assess(question: Question, decomposed: [Fragment], found: Match) -> Candidate {

@@ -21,6 +21,7 @@ fn ask(
     checks: Checks {},
     min_fragments: 0,
     isotopes: none,
+    ranks_by_miss: false,
     budget: plenty,
   }
 }
@@ -56,6 +57,7 @@ fn question_of(case: Case) -> Question {
       tolerance: Percent(case.isotope_tolerance else 10),
       floor: case.isotope_floor.map(points => Percent(points)) else 0.5,
     }),
+    ranks_by_miss: false,
     budget: Budget { ..plenty, formulas: case.max_formulas else plenty.formulas },
   }
 }

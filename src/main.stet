@@ -23,9 +23,12 @@ data Options {
   isotopes: Heights?,  // the heights of the peaks, for a table with the columns plus1 and plus2
   isotope_tolerance: Leeway = 10,  // how far off a prediction may be, in percent of its peak
   isotope_floor: Leeway = 0.5,  // the same in points, if that's more
+  rank_isotopes: Bool,  // rank by fragments, then by the best match to --isotopes, then by mass
   max_formulas: Size = 100_000,  // cut a search short if it finds more than this
   max_steps: Size = 1_000_000_000,  // cut a search short after trying this many atom counts
-} where (min_dbe else 0) <= (max_dbe else u32.max_value()), "--min-dbe is above --max-dbe"
+}
+  where (min_dbe else 0) <= (max_dbe else u32.max_value()), "--min-dbe is above --max-dbe",
+    isotopes is not none or not rank_isotopes, "--rank-isotopes needs --isotopes"
 
 Options is cli.Cli {
   mass as "MASS",
@@ -74,6 +77,7 @@ spec fn asks(options: Options, question: Question) -> Bool {
     and (if question.isotopes is some(measured) {
       measured.tolerance == options.isotope_tolerance and measured.floor == options.isotope_floor
     })
+    and question.ranks_by_miss == options.rank_isotopes
     and question.budget.formulas == options.max_formulas
     and question.budget.steps == options.max_steps
 }
@@ -173,6 +177,7 @@ fn main() -> u8 {
     checks: Checks { skipped: options.skip, min_dbe: options.min_dbe, max_dbe: options.max_dbe },
     min_fragments: options.min_fragments,
     isotopes: measured,
+    ranks_by_miss: options.rank_isotopes,
     budget: Budget { formulas: options.max_formulas, steps: options.max_steps },
   }
 

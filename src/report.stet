@@ -109,11 +109,20 @@ fn peaks_of(question: Question) -> [Peak] {
   if question.isotopes is some(measured) { measured.heights.peaks } else { [] }
 }
 
-spec fn score_column(question: Question) -> Int { first_peak_column + peaks_of(question).size }
+fn shows_miss(question: Question) -> Bool {
+  question.ranks_by_miss and question.isotopes is not none
+}
+
+spec fn miss_column(question: Question) -> Int { first_peak_column + peaks_of(question).size }
+
+spec fn score_column(question: Question) -> Int {
+  miss_column(question) + if shows_miss(question) { 1 } else { 0 }
+}
 
 fn ranking_alignments(question: Question) -> List<unicode.Align> {
   var alignments: List<unicode.Align> = [:right, :left, :right, :right, :right]
   alignments.grow_by(peaks_of(question).size, :right)
+  if shows_miss(question) { alignments.push(:right) }
   alignments
 }
 
@@ -125,12 +134,14 @@ fn ranking_rows(question: Question, candidates: [Candidate]) -> List<List<Text>>
     result[0].get(first_peak_column + i) == peak_heading(peak)
   }
 
+  claim if shows_miss(question) { result[0].get(miss_column(question)) == "Miss" }
   claim every i, mass in question.fragment_masses {
     result[0].get(score_column(question) + 1 + i) == exact_text(mass)
   }
 
   var header: List<Text> = ["Rank", "Formula", "Mass", "Error/ppm", "DBE"]
   for peak in peaks_of(question) { header.push(peak_heading(peak)) }
+  if shows_miss(question) { header.push("Miss") }
   if not question.fragment_masses.is_empty() { header.push("Fragments") }
   for mass in question.fragment_masses { header.push(exact_text(mass)) }
 
@@ -154,6 +165,10 @@ fn ranked_row(question: Question, rank: Int, candidate: Candidate) -> List<Text>
     }
   }
 
+  claim if question.ranks_by_miss and question.isotopes is some(measured) {
+    result.get(miss_column(question)) == miss_text(measured, candidate)
+  }
+
   claim if candidate.verdict is :kept(supports) and question.fragment_masses.size > 0 {
     result.size == score_column(question) + 1 + supports.size
       and result[score_column(question)] == "{contained(candidate)} of {supports.size}"
@@ -172,6 +187,7 @@ fn ranked_row(question: Question, rank: Int, candidate: Candidate) -> List<Text>
 
   if question.isotopes is some(measured) {
     for peak in measured.heights.peaks { row.push(prediction_text(measured, candidate, peak)) }
+    if question.ranks_by_miss { row.push(miss_text(measured, candidate)) }
   }
 
   :kept(supports) = candidate.verdict else panic("only kept formulas are ranked")
@@ -346,6 +362,10 @@ fn fault_text(fault: Fault, bonds: Bonds) -> Text {
 
 fn prediction_text(measured: Isotopes, candidate: Candidate, peak: Peak) -> Text {
   figure_text(measured.rounded_prediction(candidate.formula, peak))
+}
+
+fn miss_text(measured: Isotopes, candidate: Candidate) -> Text {
+  figure_text(measured.rounded_miss(candidate.formula))
 }
 
 fn figure_text(hundredths: Integer) -> Text {
