@@ -57,7 +57,7 @@ fn question_of(case: Case) -> Question {
       tolerance: Percent(case.isotope_tolerance else 10),
       floor: case.isotope_floor.map(points => Percent(points)) else 0.5,
     }),
-    ranks_by_miss: false,
+    ranks_by_miss: case.rank_isotopes,
     budget: Budget { ..plenty, formulas: case.max_formulas else plenty.formulas },
   }
 }
@@ -117,10 +117,30 @@ fn expect_only_moves(case: Case) -> (Int, Int) {
 }
 
 test "isotope peaks only move formulas from kept to rejected" (case: Case) {
-  _ = expect_only_moves(case)
+  _ = expect_only_moves(Case { ..case, rank_isotopes: false })
 }
 
 test "the busy cases have formulas that are moved, beside several that stay in order" {
   counts = List.filled_by(140, i => expect_only_moves(model.busy_isotope_case(i + 1)))
   expect counts.count(((kept, moved)) => kept >= 2 and moved >= 1) >= 10
+}
+
+// Returns whether the order changed.
+fn expect_only_reorders(case: Case) -> Bool {
+  switched = analyze(question_of(Case { ..case, rank_isotopes: true }))
+  plain = analyze(question_of(Case { ..case, rank_isotopes: false }))
+  expect switched.rejected == plain.rejected
+  expect switched.ranked.sorted_by(one => one.name[..])
+    == plain.ranked.sorted_by(one => one.name[..])
+  expect switched.ranked.map(one => one.score()) == plain.ranked.map(one => one.score())
+  switched.ranked != plain.ranked
+}
+
+test "ranking by the miss only reorders kept formulas with equally many fragments" (case: Case) {
+  _ = expect_only_reorders(case)
+}
+
+test "many of the busy cases are reordered by the miss" {
+  changes = List.filled_by(140, i => expect_only_reorders(model.busy_ranking_case(i + 1)))
+  expect changes.count(is_changed => is_changed) >= 40
 }

@@ -599,6 +599,7 @@ fn arguments_for(case: Case) -> Text {
   if case.spectrum is some(spectrum) { words.add(" --isotopes {spectrum.text()}") }
   if case.isotope_tolerance is some(percent) { words.add(" --isotope-tolerance {percent}") }
   if case.isotope_floor is some(points) { words.add(" --isotope-floor {points}") }
+  if case.rank_isotopes { words.add(" --rank-isotopes") }
   if case.max_formulas is some(room) { words.add(" --max-formulas {room}") }
   words
 }
@@ -612,6 +613,10 @@ fn model_result(given: Case, limit: StepLimit = StepLimit {}) -> CommandResult {
   for peak in given.peaks { case.peaks.push_unique(peak) }
   if case.min_dbe is some(least) and case.max_dbe is some(most) and least > most {
     return refusal("--min-dbe is above --max-dbe")
+  }
+
+  if case.rank_isotopes and case.spectrum is none {
+    return refusal("--rank-isotopes needs --isotopes")
   }
 
   if case.min_fragments > case.peaks.size {
@@ -640,6 +645,12 @@ test "prints what the model does for each mass" with scenarios {
 test "prints what the model does for each mass, with isotope peaks" with scenarios {
   with_tool(() => {
     for mass in 1..=140 { expect_same_as_model(model.busy_isotope_case(mass)) }
+  })
+}
+
+test "prints what the model does for each mass, ranked by the miss" with scenarios {
+  with_tool(() => {
+    for mass in 1..=140 { expect_same_as_model(model.busy_ranking_case(mass)) }
   })
 }
 

@@ -43,6 +43,7 @@ pub data Case {
   spectrum: Spectrum?,
   isotope_tolerance: Leeway?,
   isotope_floor: Leeway?,
+  rank_isotopes: Bool,
   max_formulas: Room?,
 }
 
@@ -61,6 +62,7 @@ pub fn busy_case(mass: Whole) -> Case {
     spectrum: none,
     isotope_tolerance: none,
     isotope_floor: none,
+    rank_isotopes: false,
     max_formulas: none,
   }
 }
@@ -69,6 +71,17 @@ pub fn busy_case(mass: Whole) -> Case {
 pub fn busy_isotope_case(mass: Whole) -> Case {
   spectrum = Spectrum { hundreds: 1, plus1: 4 + mass / 6, plus2: mass / 16 }
   Case { ..busy_case(mass), spectrum, isotope_tolerance: 25, isotope_floor: 2 }
+}
+
+// Wide margins keep many formulas, whose fragments, misses and errors each give another order.
+pub fn busy_ranking_case(mass: Whole) -> Case {
+  Case {
+    ..busy_isotope_case(mass),
+    margin: :daltons(3),
+    min_fragments: 1,
+    isotope_floor: 6,
+    rank_isotopes: true,
+  }
 }
 
 fn Case.least(self, atom: Atom) -> Int {
@@ -199,10 +212,24 @@ pub fn Molecule.prediction(self, shift: Int) -> Fraction {
   Fraction { top, bottom: 100 }
 }
 
-fn Reading.allows(self, molecule: Molecule) -> Bool {
+fn Reading.distance(self, molecule: Molecule) -> Fraction {
   prediction = molecule.prediction(@shift)
   difference = prediction.top * @value.bottom - @value.top * prediction.bottom
-  Fraction { top: difference.abs(), bottom: prediction.bottom * @value.bottom }.is_at_most(@allowed)
+  Fraction { top: difference.abs(), bottom: prediction.bottom * @value.bottom }
+}
+
+fn Reading.allows(self, molecule: Molecule) -> Bool { @distance(molecule).is_at_most(@allowed) }
+
+// The fraction isn't reduced, so all of a case's misses have the same bottom.
+pub fn Case.miss(self, molecule: Molecule) -> Fraction {
+  var sum = Fraction { top: 0, bottom: 1 }
+  for reading in @readings() {
+    distance = reading.distance(molecule)
+    top = sum.top * distance.bottom + distance.top * sum.bottom
+    sum = Fraction { top, bottom: sum.bottom * distance.bottom }
+  }
+
+  sum
 }
 
 // What one search finds, closest first.
@@ -265,9 +292,17 @@ pub fn Case.expected(self, limit: StepLimit = StepLimit {}) -> Expected {
     rows.push(row)
   }
 
-  Expected { whole, fragments, kept: @best_first(kept), rejected: @best_first(rejected) }
+  Expected {
+    whole,
+    fragments,
+    kept: @best_first(kept, by_miss: @rank_isotopes),
+    rejected: @best_first(rejected, by_miss: false),
+  }
 }
 
-fn Case.best_first(self, rows: [Row]) -> List<Row> {
-  rows.sorted_by(row => (-row.score(), (row.molecule.mass - @mass).abs(), row.molecule.name()))
+fn Case.best_first(self, rows: [Row], by_miss: Bool) -> List<Row> {
+  rows.sorted_by(row => {
+    miss = if by_miss { @miss(row.molecule).top } else { 0 }
+    (-row.score(), miss, (row.molecule.mass - @mass).abs(), row.molecule.name())
+  })
 }

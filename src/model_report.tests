@@ -46,6 +46,8 @@ fn warning(case: Case, max_steps: Int, found: Found, risk: Str) -> Text {
 fn ranking(case: Case, kept: [Row]) -> Text {
   var header: List<Text> = ["Rank", "Formula", "Mass", "Error/ppm", "DBE"]
   for one in case.readings() { header.push("M+{one.shift}/%") }
+  if case.rank_isotopes { header.push("Miss") }
+  numbers = [0] + List.filled_by(header.size - 2, i => 2 + i)
   if case.peaks.size > 0 { header.push("Fragments") }
   var lines: List<List<Text>> = [header + case.peaks.map(peak => "{peak}")]
   for i, row in kept {
@@ -53,11 +55,12 @@ fn ranking(case: Case, kept: [Row]) -> Text {
     cells.append(first_cells(case, row.molecule))
     cells.push(dbe(row.molecule))
     for one in case.readings() { cells.push(figure(row.molecule.prediction(one.shift))) }
+    if case.rank_isotopes { cells.push(figure(case.miss(row.molecule))) }
     if case.peaks.size > 0 { cells.push("{row.score()} of {case.peaks.size}") }
     lines.push(cells + row.marks)
   }
 
-  line_up(lines, case.readings().map(one => 4 + one.shift) + [0, 2, 3, 4])
+  line_up(lines, numbers)
 }
 
 fn rejections(case: Case, expected: Expected) -> Text {
