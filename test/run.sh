@@ -86,3 +86,17 @@ has 'isotopes: M\+2 would be 2464019999997192000000000000.00%, not 1000000000000
 run 0 853.330955 -e ten.csv -t 2ppm --max-formulas 1000000 --isotopes 100,52.3,16.3 \
   --skip parity --skip connected --skip partners
 has '^ +1 +C47H51NO14 '
+
+# The widest floor keeps 192,680 of them, which are ranked by their misses.
+run 0 853.330955 -e ten.csv -t 2ppm --max-formulas 1000000 --isotopes 100,52.3,16.3 \
+  --skip parity --skip connected --skip partners --isotope-floor 100 --rank-isotopes
+awk '$1 ~ /^[0-9]+$/ { print $8 }' out > misses
+[ "$(wc -l < misses)" -eq 192680 ] || { echo "expected 192,680 ranked formulas"; exit 1; }
+LC_ALL=C sort -c -n misses
+
+# The heights are the largest, and the misses are near 10^20 points and differ in the sixth place.
+printf '%s\n' $header,plus1,plus2 A,20,2,0,2,1000,999.999999 D,20.002,2,0,2,1000,1000 > close.csv
+run 0 40 -e close.csv -t 0.01Da --isotope-tolerance 100 --rank-isotopes \
+  --isotopes 0.000001,1000000000000,1000000000000
+has '^ +1 +D2 .* 199999999999999986000.00$'
+has '^ +3 +A2 .* 199999999999999986000.00$'
