@@ -103,7 +103,17 @@ pub fn analyze(question: Question) -> Answer {
   }
 
   claim (result.ranked + result.rejected).all_distinct(one => one.formula)
-  claim is_in_order(result.ranked) and is_in_order(result.rejected)
+  claim is_in_order(result.rejected)
+  claim if question.ranks_by_miss and question.isotopes is some(measured) {
+    is_in_order_of_miss(measured, result.ranked)
+  } else {
+    is_in_order(result.ranked) and has_ties_as_found(result.ranked, searched.matches)
+  }
+
+  // Whatever the options, a formula is never ranked below one with fewer fragments.
+  claim every j in 0..result.ranked.size {
+    every i in 0..j { contained(result.ranked[i]) >= contained(result.ranked[j]) }
+  }
 
   // These leave nothing open about the ranking, so that two answers can be compared.
   claim every one in result.ranked + result.rejected { search.lists(searched.matches, one.formula) }
@@ -115,7 +125,15 @@ pub fn analyze(question: Question) -> Answer {
     has_own_supports(result.fragments, one.formula, one.verdict)
   }
 
-  claim has_ties_as_found(result.ranked, searched.matches)
+  // Only the order of the kept formulas differs from what `rank` gives.
+  spec assessed = searched.matches.map(found => assess(question, result.fragments, found))
+  claim result.rejected == rank(assessed).1
+  claim if question.ranks_by_miss and question.isotopes is some(measured) {
+    is_permutation(result.ranked, rank(assessed).0)
+      and keeps_order_of_equal_misses(measured, result.ranked, rank(assessed).0)
+  } else {
+    result.ranked == rank(assessed).0
+  }
 
   window = masses.window(question.mass, question.tolerance)
   outcome = search.find(question.table, window, question.budget)
@@ -126,23 +144,27 @@ pub fn analyze(question: Question) -> Answer {
   candidates = outcome.matches.map(found => assess(question, decomposed, found))
   spec unranked = candidates
   (kept, rejected) = rank(candidates)
-  proof permutation_distinct(kept + rejected, unranked, one => one.formula)
+  spec by_mass = kept
   ranked = if question.ranks_by_miss and question.isotopes is some(measured) {
     rank_by_miss(measured, kept)
   } else {
     kept
   }
 
+  prove is_permutation(ranked, by_mass)
+  prove is_permutation(ranked + rejected, unranked)
+  proof permutation_distinct(ranked + rejected, unranked, one => one.formula)
   Answer { ranked, rejected, cutoff: outcome.cutoff, fragments: decomposed }
 }
 
-// Giving isotope peaks only moves formulas from kept to rejected.
+// Giving isotope peaks moves formulas from kept to rejected, and reorders none unless it's asked
+// to.
 pub proof fn isotopes_only_reject(question: Question) {
   claim if analyze(question) returns narrowed {
     if analyze(Question { ..question, isotopes: none }) returns plain {
       has_same_formulas(narrowed, plain)
         and (every one in narrowed.ranked { plain.ranked.has(one) })
-        and keeps_order(narrowed.ranked, plain.ranked)
+        and (question.ranks_by_miss or keeps_order(narrowed.ranked, plain.ranked))
     }
   }
 
@@ -163,7 +185,36 @@ pub proof fn isotopes_only_reject(question: Question) {
         masses.window(question.mass, question.tolerance),
         question.budget,
       ).matches
-      same_order(narrowed.ranked, plain.ranked, matches)
+      if not question.ranks_by_miss { same_order(narrowed.ranked, plain.ranked, matches) }
+    }
+  }
+}
+
+// Ranking by the miss changes only the order of the kept formulas, and not that of equal misses.
+pub proof fn misses_only_reorder(question: Question) {
+  claim if analyze(question) returns switched {
+    if analyze(Question { ..question, ranks_by_miss: false }) returns plain {
+      switched == Answer { ..plain, ranked: switched.ranked }
+        and is_permutation(switched.ranked, plain.ranked)
+        and if question.isotopes is some(measured) {
+          keeps_order_of_equal_misses(measured, switched.ranked, plain.ranked)
+        }
+    }
+  }
+
+  plain_question = Question { ..question, ranks_by_miss: false }
+  if analyze(question) returns switched {
+    if analyze(plain_question) returns plain {
+      prove switched.fragments == plain.fragments
+      window = masses.window(question.mass, question.tolerance)
+      matches = search.find(question.table, window, question.budget).matches
+      prove every found in matches {
+        assess(question, plain.fragments, found) == assess(plain_question, plain.fragments, found)
+      }
+
+      prove matches.map(found => assess(question, plain.fragments, found))
+        == matches.map(found => assess(plain_question, plain.fragments, found))
+      prove switched.rejected == plain.rejected
     }
   }
 }
@@ -198,6 +249,11 @@ fn Contender.beats(self, other: Contender) -> Bool {
 
 // More fragments still rank higher, and then a smaller miss does. Ties stay as they were.
 fn rank_by_miss(measured: Isotopes, kept: [Candidate]) -> List<Candidate> {
+  proved require is_in_order(kept)
+  claim is_permutation(result, kept)
+  claim is_in_order_of_miss(measured, result)
+  claim keeps_order_of_equal_misses(measured, result, kept)
+
   var contenders = kept.map(candidate => {
     Contender { candidate, score: candidate.score(), miss: measured.scaled_miss(candidate.formula) }
   })
@@ -263,6 +319,33 @@ pub spec fn may_precede(first: Candidate, second: Candidate) -> Bool {
   if contained(first) != contained(second) { return contained(first) > contained(second) }
   if first.distance != second.distance { return first.distance < second.distance }
   first.name <= second.name
+}
+
+// More fragments rank higher here too, and then a smaller miss does.
+pub spec fn is_in_order_of_miss(measured: Isotopes, ranked: [Candidate]) -> Bool {
+  every j in 0..ranked.size {
+    every i in 0..j {
+      if contained(ranked[i]) == contained(ranked[j]) {
+        measured.exact_miss(ranked[i].formula) <= measured.exact_miss(ranked[j].formula)
+      } else {
+        contained(ranked[i]) > contained(ranked[j])
+      }
+    }
+  }
+}
+
+pub spec fn keeps_order_of_equal_misses(
+  measured: Isotopes,
+  ranked: [Candidate],
+  plain: [Candidate],
+) -> Bool {
+  every j in 0..ranked.size {
+    every i in 0..j {
+      if measured.exact_miss(ranked[i].formula) == measured.exact_miss(ranked[j].formula) {
+        appears_before(plain, ranked[i], ranked[j])
+      }
+    }
+  }
 }
 
 pub spec fn has_same_formulas(answer: Answer, other: Answer) -> Bool {

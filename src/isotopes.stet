@@ -71,12 +71,21 @@ fn Isotopes.fits(self, formula: [Count], peak: Peak) -> Bool {
 
 // Adds up how far each of the formula's predictions is from its peak's measured value.
 pub fn Isotopes.scaled_miss(self, formula: [Count]) -> Integer {
+  claim result.value() == @exact_miss(formula)
+
   var miss = Integer.from_int(0)
-  for peak in @heights.peaks { miss = miss.add(@scaled_distance(formula, peak)) }
+  for i, peak in @heights.peaks {
+    invariant miss.value() == @heights.peaks[..i].sum(one => @exact_distance(formula, one))
+
+    miss = miss.add(@scaled_distance(formula, peak))
+  }
+
   miss
 }
 
 fn Isotopes.scaled_distance(self, formula: [Count], peak: Peak) -> Integer {
+  claim result.value() == @exact_distance(formula, peak)
+
   prediction = predict(@abundances, formula, peak.shift).mul_int(@heights.base.units)
   prediction.sub(scaled_value(peak)).abs()
 }
@@ -110,6 +119,9 @@ pub fn Isotopes.rounded_prediction(self, formula: [Count], peak: Peak) -> Intege
 }
 
 pub fn Isotopes.rounded_miss(self, formula: [Count]) -> Integer {
+  spec hundredth = 1_000_000_000_000 * @heights.base.units
+  claim big.is_rounded_quotient(result.value(), @exact_miss(formula), hundredth, :half_even)
+
   hundredths(@scaled_miss(formula), @heights.base.units)
 }
 
@@ -149,13 +161,25 @@ fn predict(abundances: [Abundance], formula: [Count], shift: Shift) -> Integer {
 
 // The rest of this file defines the terms that the claims use.
 
-// The prediction is within `tolerance` percent of the measured value, which is 100 * height / base,
-// or within `floor` points of it. The distance is in percent, times 10^14 * base.
+// How far the prediction is from the measured value, which is 100 * height / base. This is in
+// points, times 10^14 * base.
+pub spec fn Isotopes.exact_distance(self, formula: [Count], peak: Peak) -> Int {
+  base = @heights.base.units
+  prediction = predicted(atoms_of(@abundances, formula, formula.size), peak.shift)
+  measured = 100_000_000_000_000 * 100 * peak.height.units
+  max(prediction * base - measured, measured - prediction * base)
+}
+
+pub spec fn Isotopes.exact_miss(self, formula: [Count]) -> Int {
+  @heights.peaks.sum(peak => @exact_distance(formula, peak))
+}
+
+// The prediction is within `tolerance` percent of the measured value, or within `floor` points of
+// it.
 pub spec fn Isotopes.is_allowed(self, formula: [Count], peak: Peak) -> Bool {
   (base, height) = (@heights.base.units, peak.height.units)
-  prediction = predicted(atoms_of(@abundances, formula, formula.size), peak.shift)
   measured = 100_000_000_000_000 * 100 * height
-  distance = max(prediction * base - measured, measured - prediction * base)
+  distance = @exact_distance(formula, peak)
   100 * 1_000_000 * distance <= @tolerance.units * measured
     or 1_000_000 * distance <= @floor.units * 100_000_000_000_000 * base
 }
