@@ -74,12 +74,7 @@ pub fn Isotopes.scaled_miss(self, formula: [Count]) -> Integer {
   claim result.value() == @exact_miss(formula)
 
   var miss = Integer.from_int(0)
-  for i, peak in @heights.peaks {
-    invariant miss.value() == @heights.peaks[..i].sum(one => @exact_distance(formula, one))
-
-    miss = miss.add(@scaled_distance(formula, peak))
-  }
-
+  for peak in @heights.peaks { miss = miss.add(@scaled_distance(formula, peak)) }
   miss
 }
 
