@@ -56,7 +56,25 @@ fragments it's 11th of 26. The heights of M, M+1 and M+2 leave it one of two:
 - A prediction may be off by 10% of the measured value or by 0.5 points, whichever is more, and the edge
   fits. For M+1 that's 3.02 points. With `--isotope-tolerance 5` it's 1.51, and only rutin is kept.
 
-The peaks only reject formulas, and don't change the order of those that are kept. There are two limits:
+By themselves the peaks only reject formulas, and don't change the order of those that are kept. So rutin is
+second, though it matches them better. Add `--rank-isotopes` to put the best match first:
+
+    $ tmp/formulas 610.1541 464.0955 302.0427 -e examples/chnops.csv -t 2ppm --isotopes 184000,55500,14200 \
+        --rank-isotopes
+    ...
+    Rank  Formula            Mass  Error/ppm  DBE  M+1/%  M+2/%  Miss  Fragments  464.0955   302.0427
+       1  C27H30O16    610.153385      +1.17   13  30.16   7.68  0.05  2 of 2     C21H20O12  C15H10O7
+       2  C28H26N4O12  610.154722      -1.02   18  32.50   7.58  2.48  2 of 2     C21H20O12  C15H10O7
+    ...
+
+- A formula's miss is how far its M+1 is from the measured value, in points, whether above or below. If you
+  gave M+2, its distance is added.
+- More fragments still rank higher. Then a smaller miss does, and then a closer mass.
+- Misses are compared exactly, and shown to 2 places, with a half going to the even digit. So a miss may
+  differ a little from what the printed figures suggest.
+- The summary and the rejected formulas are the same as without the switch.
+
+Isotope peaks have two limits:
 - Each height has to cover all that's at that whole mass. If your instrument splits M+2 into several peaks,
   such as one for sulfur-34 and one for two carbon-13 atoms, add them up.
 - Isotopes lighter than the listed one, as boron has, aren't counted.
@@ -83,6 +101,7 @@ as may `plus1`, `plus2` and the other two isotope options.
 | `--isotopes M,M+1,M+2` | Gives the peaks' heights, and rejects a formula that doesn't fit them. M+2 may be left off. |
 | `--isotope-tolerance PERCENT` | Says how far off a prediction may be, in percent of the measured value, from 0 to 100 (10). |
 | `--isotope-floor POINTS` | Allows this many points if that's more, from 0 to 100 (0.5). |
+| `--rank-isotopes` | Ranks formulas with equally many fragments by their miss, and shows it. It needs `--isotopes`. |
 | `--min-dbe N`, `--max-dbe N` | Rejects a formula whose DBE is outside this range. |
 | `--skip parity` | Allows the valences to add up to an odd number, as a radical's do. |
 | `--skip connected` | Allows too few bonds to hold the atoms together, as in a salt or a hydrate. |
@@ -94,7 +113,8 @@ The molecule and each fragment have a search of their own. One that's cut short 
 with `CUT SHORT`. Most runs take under a second. When the molecule and a fragment each have 100,000
 formulas, comparing them takes about half a second, or 3 with the bonding checks off. A million
 formulas with six fragments take about 20 seconds and 2 GB of memory, or several minutes with the
-bonding checks off. Isotope peaks add about 3 seconds for each million formulas that pass those checks.
+bonding checks off. Isotope peaks add about 3 seconds for each million formulas that pass those checks,
+and `--rank-isotopes` about 4 for each million that are kept.
 
 It exits with 0 after a complete search (even if nothing fits), 1 if one was cut short, 2 for bad input,
 and 3 if its output couldn't be written in full. A crash gives 101, or 102 if memory ran out.
@@ -118,12 +138,18 @@ These hold for any table, masses and options, in each run that ends without a cr
   what's allowed, and just those peaks are named. That's decided exactly, by the sums over each atom and
   each pair of atoms.
 - Giving isotope peaks only moves formulas from kept to rejected. None disappears or is added, and those
-  still kept have the same pieces and stay in the same order. Without them, none is rejected for isotopes.
+  still kept have the same pieces and, without `--rank-isotopes`, stay in the same order. Without the peaks,
+  none is rejected for isotopes.
 - A formula that's found to contain more fragments comes first, then a closer mass, and then an earlier
   name. That goes for the rejected formulas too, where one that fails a bonding check counts as having none.
+- With `--rank-isotopes`, a kept formula with more fragments still comes first, and then one with a smaller
+  exact miss. Those with equal misses are in the order that they have without the switch.
+- That switch keeps and rejects the same formulas, with the same pieces and the same reasons, and leaves the
+  rejected ones in the same order.
 
 **The report**
 - The ranking has a row for each kept formula, in order, with its own name, numbers, predictions and pieces.
+  With `--rank-isotopes`, its exact miss follows the predictions, rounded to 2 places, a half to the even digit.
 - Each rejected formula has its own name and numbers, in order, and a row for each reason: each bonding
   check that it fails, by name, or else each isotope peak that it doesn't fit and then, if it has too few
   fragments, `min-fragments` and each fragment that it lacks.
@@ -148,6 +174,7 @@ formula of a small table. That test draws each option. The model is told where `
 - Hill order, the rounding of masses, errors and measured peaks, the report's wording and its layout.
 - The counts and the isotope lines at the top of the report, and that just the searches which were cut
   short each have a `CUT SHORT` line that names the right limit.
+- That `--rank-isotopes` leaves the summary as it is, and that nothing in the report changes without it.
 - Which formulas a search that's cut short has met, and which of two equally close pieces is shown.
 - That a full disk or a closed pipe is noticed, and so gives exit code 3.
 - That the remainder tables save work, and that comparing formulas with fragments is quick.

@@ -297,6 +297,20 @@ test "the example table's isotopes leave two formulas for rutin, as in the READM
   })
 }
 
+test "--rank-isotopes puts rutin first on the example table, as in the README" with scenarios {
+  with_tool(() => {
+    arguments = "610.1541 464.0955 302.0427 -e chnops.csv -t 2ppm --isotopes 184000,55500,14200"
+    plain = run_command(arguments).stdout.split_text("\n\n").list()
+    ranking = """
+      Rank  Formula            Mass  Error/ppm  DBE  M+1/%  M+2/%  Miss  Fragments  464.0955   302.0427
+         1  C27H30O16    610.153385      +1.17   13  30.16   7.68  0.05  2 of 2     C21H20O12  C15H10O7
+         2  C28H26N4O12  610.154722      -1.02   18  32.50   7.58  2.48  2 of 2     C21H20O12  C15H10O7
+      """
+    expect run_command("{arguments} --rank-isotopes")
+      == CommandResult { exit_code: 0, stdout: "{plain[0]}\n\n{ranking}\n\n{plain[2]}" }
+  })
+}
+
 test "M+2 isn't checked or shown if it's left off" with scenarios {
   expect_report(
     chno_rows,
