@@ -114,7 +114,7 @@ with `CUT SHORT`. Most runs take under a second. When the molecule and a fragmen
 formulas, comparing them takes about half a second, or 3 with the bonding checks off. A million
 formulas with six fragments take about 20 seconds and 2 GB of memory, or several minutes with the
 bonding checks off. Isotope peaks add about 3 seconds for each million formulas that pass those checks,
-and `--rank-isotopes` about 4 for each million that are kept.
+and `--rank-isotopes` 4 to 8 for each million that are kept.
 
 It exits with 0 after a complete search (even if nothing fits), 1 if one was cut short, 2 for bad input,
 and 3 if its output couldn't be written in full. A crash gives 101, or 102 if memory ran out.
