@@ -120,14 +120,15 @@ It exits with 0 after a complete search (even if nothing fits), 1 if one was cut
 and 3 if its output couldn't be written in full. A crash gives 101, or 102 if memory ran out.
 
 ## What's proved
-These hold for any table, masses and options, in each run that ends without a crash.
+These hold for any table, masses and options, in each run that ends without a crash. They start from what
+the command has read. That it reads each row and each number as you wrote it is only tested.
 
 **The answer**
 - Every formula within the limits and the tolerance is either ranked or rejected, unless the answer is
   marked as cut short. The remainder tables never skip one.
 - No other formula is listed, and none is listed twice. Whether one fits is decided by its exact mass.
 - A search stops at `--max-formulas` only if it has that many and another one fits. It stops at
-  `--max-steps` only after just that many steps, and only where a search with no tables would need more.
+  `--max-steps` only when it has used them all, and never if they'd be enough without the remainder tables.
 - A fragment supports a formula only by a piece that has the fragment's mass and needs no more of any
   element than the formula has. It's the closest such piece that was found.
 - A formula is said to lack a fragment only if no such piece exists. It gets a `?` only if that fragment's
@@ -135,33 +136,31 @@ These hold for any table, masses and options, in each run that ends without a cr
 - A formula is rejected just when it fails one of your checks, and it does fail each check that's named.
   For `--min-fragments`, a fragment marked `?` counts in its favor.
 - A formula is rejected for its isotopes just when it passes the bonding checks and a prediction is outside
-  what's allowed, and just those peaks are named. That's decided exactly, by the sums over each atom and
-  each pair of atoms.
+  what's allowed. Just the peaks that don't fit are named. The predictions are exactly the sums given under
+  "Isotope peaks".
 - Giving isotope peaks only moves formulas from kept to rejected. None disappears or is added, and those
   still kept have the same pieces and, without `--rank-isotopes`, stay in the same order. Without the peaks,
   none is rejected for isotopes.
-- A formula that's found to contain more fragments comes first, then a closer mass, and then an earlier
-  name. That goes for the rejected formulas too, where one that fails a bonding check counts as having none.
-- With `--rank-isotopes`, a kept formula with more fragments still comes first, and then one with a smaller
-  exact miss. Those with equal misses are in the order that they have without the switch.
+- Formulas are in order of most fragments found, then closest mass, and then name. So are the rejected ones,
+  where one that fails a bonding check counts as having no fragments.
+- With `--rank-isotopes`, the kept formulas are in order of most fragments found, and then smallest exact
+  miss. Those that tie on both are in the order that they have without the switch.
 - That switch keeps and rejects the same formulas, with the same pieces and the same reasons, and leaves the
   rejected ones in the same order.
 
 **The report**
-- The ranking has a row for each kept formula, in order, with its own name, numbers, predictions and pieces.
-  With `--rank-isotopes`, its exact miss follows the predictions, rounded to 2 places, a half to the even digit.
-- Each rejected formula has its own name and numbers, in order, and a row for each reason: each bonding
-  check that it fails, by name, or else each isotope peak that it doesn't fit and then, if it has too few
-  fragments, `min-fragments` and each fragment that it lacks.
-- Both tables are in the report. These proofs stop at the cells: how a name or a number is spelled, the
-  rest of a reason's words and the lining up of the columns are only tested.
+- The ranking has a row for each kept formula, in order, with its own name, count of fragments and pieces.
+- Each rejected formula is listed, in order, with a row for each reason. A row names a bonding check that it
+  fails, an isotope peak that it doesn't fit, or `min-fragments` and then each fragment that it lacks.
+- Predictions and misses are rounded from their exact values to 2 places, with a half going to the even digit.
+- Both tables are in the report. That each cell shows the right figure is only tested, and so is working out
+  `Error/ppm`. The same goes for how a formula is spelled, the rest of a reason's words and the layout.
 
 **The command,** once it has read your command line
 - It answers, or else it exits with 2 because the table couldn't be read or was refused, or because
   `--min-fragments` is above the number of fragments. Which tables are refused is only tested.
-- It answers for the masses and options that it read, with each fragment's mass once, and for the table
-  that it read from the whole of the file that you named. It reads `plus1` and `plus2` only if you gave
-  `--isotopes`, and from the same text.
+- It answers for the masses, the options and the table that it read, with each fragment's mass once. The
+  table comes from the file that you named. So do `plus1` and `plus2`, which are read only with `--isotopes`.
 - When it answers, it prints all of the report, or else the writing failed and it exits with 3.
 - If the report was written and any search was cut short, it has a line that starts with `CUT SHORT`, and
   the exit code is 1. If none was cut short, the exit code is 0.
@@ -169,8 +168,8 @@ These hold for any table, masses and options, in each run that ends without a cr
 ## What's only tested
 The command's whole output and exit code are compared with those of a plain model, which weighs every
 formula of a small table. That test draws each option. The model is told where `--max-steps` stopped a search.
-- Reading the command line and the table, with every digit of a mass, a height or an abundance, and
-  refusing bad input.
+- Reading the command line and the table, with every row and every digit of a mass, a height or an
+  abundance, and refusing bad input.
 - Hill order, the rounding of masses, errors and measured peaks, the report's wording and its layout.
 - The counts and the isotope lines at the top of the report, and that just the searches which were cut
   short each have a `CUT SHORT` line that names the right limit.
