@@ -489,16 +489,17 @@ test "without --rank-isotopes, the closer mass is first and no miss is shown" wi
   )
 }
 
+const caffeine_rows = """
+  C,12,4,5,20,1.0816,0
+  H,1.00782503223,1,0,40,0.0115,0
+  N,14.00307400443,3,0,4,0.3653,0
+  O,15.99491461957,2,0,6,0.0381,0.2055
+  S,31.9720711744,2,0,2,0.7896,4.4742
+  """
+
 test "a miss is of M+1 alone if M+2 is left off" with scenarios {
-  rows = """
-    C,12,4,5,20,1.0816,0
-    H,1.00782503223,1,0,40,0.0115,0
-    N,14.00307400443,3,0,4,0.3653,0
-    O,15.99491461957,2,0,6,0.0381,0.2055
-    S,31.9720711744,2,0,2,0.7896,4.4742
-    """
   expect_report(
-    rows,
+    caffeine_rows,
     "194.08 -t 3ppm --isotopes 100,10.3 --rank-isotopes",
     """
       Mass 194.08 Da, within 3 ppm: 2 formulas kept, 0 rejected.
@@ -600,6 +601,55 @@ test "--rank-isotopes is refused without --isotopes" with scenarios {
       "--rank-isotopes needs --isotopes (see --help)",
     )
   )
+}
+
+test "a peak that's read twice counts once" with scenarios {
+  with_tool(() => expect_output("194.0804 137.0589 90.0503 90.0504 -t 3ppm", 0, """
+    Mass 194.0804 Da, within 3 ppm: 2 formulas kept, 2 rejected.
+    Fragment 137.0589 Da, within 3 ppm: 3 formulas.
+    Fragment 90.0503 Da, within 3 ppm: 1 formula.
+    Fragment 90.0504 Da is left out: it's within 3 ppm of 90.0503.
+
+    Rank  Formula          Mass  Error/ppm  DBE  Fragments  137.0589  90.0503
+       1  C8H10N4O2  194.080376      +0.13    6  1 of 2     C6H7N3O   -
+       2  C8H18OS2   194.079908      +2.54    0  1 of 2     -         C4H10S
+
+    Rejected          Mass  Error/ppm  Why
+    C4H21NOPS2  194.080219      +0.93  parity: the valences add up to 49, which is odd
+                                       connected: 30 atoms need 29 bonds but can form 24
+    C4H13N5O2P  194.080687      -1.48  parity: the valences add up to 51, which is odd
+    """))
+}
+
+test "a mass is left out only for one that counts, and the first of those is named" with scenarios {
+  fragments = "137.0589 137.0599 109.064 137.06 137.0595 137.0589 137.0599"
+  expect_report(
+    caffeine_rows,
+    "194.0804 {fragments} -t 3ppm --fragment-tolerance 0.001Da --isotopes 100,10.3",
+    """
+      Mass 194.0804 Da, within 3 ppm: 2 formulas kept, 0 rejected.
+      Fragment 137.0589 Da, within 0.001 Da: 2 formulas.
+      Fragment 109.064 Da, within 0.001 Da: 1 formula.
+      Fragment 137.06 Da, within 0.001 Da: 2 formulas.
+      Fragment 137.0599 Da is left out: it's within 0.001 Da of 137.0589.
+      Fragment 137.0595 Da is left out: it's within 0.001 Da of 137.0589.
+      Isotope M+1 10.30%, within 1.03 points.
+
+      Rank  Formula          Mass  Error/ppm  DBE  M+1/%  Fragments  137.0589  109.064  137.06
+         1  C8H10N4O2  194.080376      +0.13    6  10.31  3 of 3     C6H7N3O   C5H7N3   C8H9O2
+         2  C8H18OS2   194.079908      +2.54    0  10.48  0 of 3     -         -        -
+      """,
+  )
+}
+
+test "a mass that's left out doesn't count toward --min-fragments" with scenarios {
+  with_tool(() => {
+    write_file("t.csv", "{isotope_header}{caffeine_rows}\n")
+    expect_refusal(
+      "194.0804 90.0503 90.0504 -e t.csv -t 3ppm --min-fragments 2",
+      "--min-fragments is above the number of fragments (see --help)",
+    )
+  })
 }
 
 fn arguments_for(case: Case) -> Text {
