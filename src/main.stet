@@ -6,6 +6,7 @@ import ./bonding { Checks, Rule }
 import ./elements
 import ./isotopes { Heights, Isotopes, Leeway }
 import ./masses { Mass, Tolerance }
+import ./repeats { has_each_peak_once }
 import ./report
 import ./search { Budget }
 
@@ -60,15 +61,12 @@ fn print(text: Str, exit_code: u8) -> u8 {
   exit_code
 }
 
-// The question has what the command line says, with each fragment's mass once.
+// The question has what the command line says, with each peak once.
 spec fn asks(options: Options, question: Question) -> Bool {
   question.mass == options.mass
     and question.tolerance == options.tolerance
     and question.fragment_tolerance == (options.fragment_tolerance else options.tolerance)
-    and question.fragment_masses.all_distinct(mass => mass)
-    and (every mass: Mass {
-      question.fragment_masses.has(mass) == options.fragments.has(mass)
-    })
+    and has_each_peak_once(question.fragment_masses, options.fragments, question.fragment_tolerance)
     and question.checks.skipped == options.skip
     and question.checks.min_dbe == options.min_dbe
     and question.checks.max_dbe == options.max_dbe

@@ -673,8 +673,8 @@ fn refusal(message: Str) -> CommandResult {
 }
 
 fn model_result(given: Case, limit: StepLimit = StepLimit {}) -> CommandResult {
-  var case = Case { ..given, peaks: [] }
-  for peak in given.peaks { case.peaks.push_unique(peak) }
+  (peaks, left_out) = given.sifted_peaks()
+  case = Case { ..given, peaks }
   if case.min_dbe is some(least) and case.max_dbe is some(most) and least > most {
     return refusal("--min-dbe is above --max-dbe")
   }
@@ -687,7 +687,7 @@ fn model_result(given: Case, limit: StepLimit = StepLimit {}) -> CommandResult {
     return refusal("--min-fragments is above the number of fragments")
   }
 
-  stdout = model_report.write(case, limit.steps, case.expected(limit))
+  stdout = model_report.write(case, left_out, limit.steps, case.expected(limit))
   CommandResult { exit_code: if stdout.contains("CUT SHORT") { 1 } else { 0 }, stdout }
 }
 
@@ -715,6 +715,17 @@ test "prints what the model does for each mass, with isotope peaks" with scenari
 test "prints what the model does for each mass, ranked by the miss" with scenarios {
   with_tool(() => {
     for mass in 1..=140 { expect_same_as_model(model.busy_ranking_case(mass)) }
+  })
+}
+
+// At 75,000 ppm, 37 is on the edge of 40's tolerance, though 40 is outside 37's.
+test "prints what the model does for any three close peaks, in any order" with scenarios {
+  with_tool(() => {
+    close: List<model.Whole> = [37, 40, 41, 43, 44]
+    fragment_margin = each(model.Margin.daltons(3), model.Margin.fortieths(3))
+    peaks: List<model.Whole> = [each(close), each(close), each(close)]
+    case = Case { ..model.busy_isotope_case(58), peaks, fragment_margin }
+    for min_fragments in 1..=3 { expect_same_as_model(Case { ..case, min_fragments }) }
   })
 }
 

@@ -113,6 +113,20 @@ fn Margin.allows(self, measured: Int, mass: Int) -> Bool {
   }
 }
 
+pub fn Case.margin_for_fragments(self) -> Margin { @fragment_margin else @margin }
+
+// Returns the peaks that count, and each one that's left out with the peak that it repeats.
+pub fn Case.sifted_peaks(self) -> (List<Whole>, List<(Whole, Whole)>) {
+  var counted = List<Whole>(), left_out = List<(Whole, Whole)>()
+  for i, peak in @peaks {
+    if @peaks[..i].has(peak) { continue }
+    near = counted.filter(earlier => @margin_for_fragments().allows(earlier, peak))
+    if near.is_empty() { counted.push(peak) } else { left_out.push((peak, near[0])) }
+  }
+
+  (counted, left_out)
+}
+
 pub data Molecule { counts: List<Int>, mass: Int }
 
 // Those with the fewest of the heavy elements come first, which is how a search meets them.
@@ -269,7 +283,7 @@ pub fn Case.expected(self, limit: StepLimit = StepLimit {}) -> Expected {
   allowed = molecules.filter(one => one.counts[1] >= @least(atoms[1]))
   whole = @search(@mass, allowed.filter(one => @margin.allows(@mass, one.mass)), limit.met.get(0))
 
-  margin = @fragment_margin else @margin
+  margin = @margin_for_fragments()
   var fragments = List<Found>()
   for i, peak in @peaks {
     pieces = molecules.filter(one => margin.allows(peak, one.mass))

@@ -1,16 +1,21 @@
 // What the command has to print for the model's answer. This too calls none of the program's code.
 import ./bonding { Fault }
-import ./model { Case, Expected, Found, Fraction, Molecule, Row, atoms }
+import ./model { Case, Expected, Found, Fraction, Molecule, Row, Whole, atoms }
 
-pub fn write(case: Case, max_steps: Int, expected: Expected) -> Text {
+// The case has just the peaks that count.
+pub fn write(case: Case, left_out: [(Whole, Whole)], max_steps: Int, expected: Expected) -> Text {
+  margin = case.margin_for_fragments()
   var text = "Mass {case.mass} Da, within {case.margin.text()}: "
   text.add("{counted(expected.kept.size)} kept, {expected.rejected.size} rejected.\n")
   text.add(warning(case, max_steps, expected.whole, "better formulas may be missing"))
   for fragment in expected.fragments {
-    margin = case.fragment_margin else case.margin
     text.add("Fragment {fragment.mass} Da, within {margin.text()}: ")
     text.add("{counted(fragment.molecules.size)}.\n")
     text.add(warning(case, max_steps, fragment, "a formula marked ? may contain this fragment"))
+  }
+
+  for (peak, earlier) in left_out {
+    text.add("Fragment {peak} Da is left out: it's within {margin.text()} of {earlier}.\n")
   }
 
   for one in case.readings() {
