@@ -25,6 +25,8 @@
 11. Misses are compared exactly. Rounding and overflow never decide which is smaller.
 12. `--rank-isotopes` keeps and rejects the same formulas, with the same pieces and the same reasons. It
     changes neither the summary nor the order of the rejected formulas.
+13. No fragment counts if it's within the tolerance of an earlier one that counts. Every other mass that I
+    give as a fragment counts, unless the run is refused.
 
 ## Other rules
 - The bonding checks are Senior's, with one valence for an element, and don't apply to fragments.
@@ -36,11 +38,13 @@
 - Printed masses are rounded to 6 places, and errors to 2. A half goes to the even digit.
 - A formula has at least one atom, and is written in Hill order. Ties are ranked by that text.
 - If an option other than `--skip` is given twice, the last counts. Two tables aren't merged.
-- A fragment mass that's given twice counts once.
+- The lines for masses that are left out follow the other lines about fragments, and come before those about
+  isotopes. Each names the first earlier mass that counts and is close enough, which may not be the closest.
 - Of two pieces that are equally close, the one with fewer of the heavy elements is shown.
 - A fragment may have fewer atoms than the table's `min`, and may be the whole molecule.
 - A fragment marked `?` doesn't raise a formula's rank, but does count toward `--min-fragments`.
-- `--min-fragments` above the number of fragments is refused, as is `--min-dbe` above `--max-dbe`.
+- `--min-fragments` above the number of fragments that count is refused, as is `--min-dbe` above
+  `--max-dbe`.
 - A formula that fails a bonding check is listed with each one that it fails, and isn't tried on fragments
   or isotopes. `--min-dbe` and `--max-dbe` are bonding checks too.
 - A formula that isotopes reject has a line for each peak that doesn't fit, M+1 first. It's still tried on

@@ -26,6 +26,18 @@ Under each fragment is the closest piece of the formula that was found to have i
 there's none, and `?` that none was found before the search was cut short. A `?` doesn't raise a formula's
 rank, so a complete search may rank it higher.
 
+## A peak that's read twice
+Fragments are taken in the order given. One that's within the fragment tolerance of an earlier one that
+counts is left out. The edge is within, and ppm are of the earlier mass. So `90.0503 90.0504` gives:
+
+    Fragment 90.0504 Da is left out: it's within 3 ppm of 90.0503.
+
+That mass has no search or column, and counts neither in the ranking nor toward `--min-fragments`. The exit
+code is the same as without it. An exact repeat of any earlier fragment is dropped with no line.
+
+The rule has a limit: readings of one peak that are further apart than the tolerance still count twice, and
+real peaks that are closer than the tolerance count once.
+
 ## Isotope peaks
 Above 350 Da, many formulas contain every fragment. The peaks one and two daltons above the molecule's, M+1
 and M+2, help to tell them apart. Here rutin, C27H30O16, was measured 1.2 ppm too high, and by its mass and
@@ -158,9 +170,11 @@ the command has read. That it reads each row and each number as you wrote it is 
 
 **The command,** once it has read your command line
 - It answers, or else it exits with 2 because the table couldn't be read or was refused, or because
-  `--min-fragments` is above the number of fragments. Which tables are refused is only tested.
-- It answers for the masses, the options and the table that it read, with each fragment's mass once. The
-  table comes from the file that you named. So do `plus1` and `plus2`, which are read only with `--isotopes`.
+  `--min-fragments` is above the number of fragments that count. Which tables are refused is only tested.
+- It answers for the masses, the options and the table that it read. The table comes from the file that you
+  named. So do `plus1` and `plus2`, which are read only with `--isotopes`.
+- No fragment counts if it's within the tolerance of an earlier one that counts. Every other mass that you
+  give as a fragment counts, in the order given. The lines for those that are left out are only tested.
 - When it answers, it prints all of the report, or else the writing failed and it exits with 3.
 - If the report was written and any search was cut short, it has a line that starts with `CUT SHORT`, and
   the exit code is 1. If none was cut short, the exit code is 0.

@@ -8,6 +8,7 @@ import ./formulas { Formula, is_part_of, is_within_limits, units_of, weighs }
 import ./fragments { Fragment, Support }
 import ./isotopes { Isotopes, Peak }
 import ./masses { Mass, Tolerance, Units }
+import ./repeats { Repeat }
 import ./search { Budget, Cutoff, Match }
 
 pub data Question {
@@ -15,6 +16,7 @@ pub data Question {
   mass: Mass,
   tolerance: Tolerance,
   fragment_masses: List<Mass>,
+  left_out: List<Repeat> = [],  // These are no fragments, and are only reported.
   fragment_tolerance: Tolerance,
   checks: Checks,
   min_fragments: Size,

@@ -43,6 +43,8 @@ Options is cli.Cli {
   isotope_floor as "--isotope-floor POINTS"
 }
 
+fn Options.tolerance_for_fragments(self) -> Tolerance { @fragment_tolerance else @tolerance }
+
 const exit_cut_short: u8 = 1
 const exit_bad_input: u8 = 2
 const exit_output_lost: u8 = 3
@@ -67,10 +69,12 @@ spec fn asks(options: Options, question: Question) -> Bool {
     and question.tolerance == options.tolerance
     and question.fragment_tolerance == (options.fragment_tolerance else options.tolerance)
     and has_each_peak_once(question.fragment_masses, options.fragments, question.fragment_tolerance)
+    and question.left_out == repeats.sift(options.fragments, question.fragment_tolerance).left_out
     and question.checks.skipped == options.skip
     and question.checks.min_dbe == options.min_dbe
     and question.checks.max_dbe == options.max_dbe
     and question.min_fragments == options.min_fragments
+    and question.min_fragments <= question.fragment_masses.size
     and question.isotopes?.heights == options.isotopes
     and (if question.isotopes is some(measured) {
       measured.tolerance == options.isotope_tolerance and measured.floor == options.isotope_floor
@@ -86,7 +90,8 @@ spec fn is_bad_input() -> Bool {
     or elements.read_table failed _
     or elements.read_abundances failed _
     or any cli.read<Options>(_, _, _, _, _) returned options {
-      options.min_fragments > Set.of(options.fragments).size
+      options.min_fragments
+        > repeats.sift(options.fragments, options.tolerance_for_fragments()).counted.size
     }
 }
 
@@ -143,8 +148,8 @@ fn main() -> u8 {
     return print(e.help.map(line => "{line}\n").join(""), 0)
   }
 
-  fragment_masses = Set.of(options.fragments).keys()  // A repeated mass counts once.
-  if options.min_fragments > fragment_masses.size {
+  sifted = repeats.sift(options.fragments, options.tolerance_for_fragments())
+  if options.min_fragments > sifted.counted.size {
     return cli.report(cli.invalid("formulas", "--min-fragments is above the number of fragments"))
   }
 
@@ -170,8 +175,9 @@ fn main() -> u8 {
     table,
     mass: options.mass,
     tolerance: options.tolerance,
-    fragment_masses,
-    fragment_tolerance: options.fragment_tolerance else options.tolerance,
+    fragment_masses: sifted.counted,
+    left_out: sifted.left_out,
+    fragment_tolerance: options.tolerance_for_fragments(),
     checks: Checks { skipped: options.skip, min_dbe: options.min_dbe, max_dbe: options.max_dbe },
     min_fragments: options.min_fragments,
     isotopes: measured,

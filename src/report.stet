@@ -66,7 +66,7 @@ fn summary(question: Question, answer: Answer) -> Text {
     text.add(lines)
   }
 
-  lines = isotope_summary(question)
+  lines = repeat_summary(question) + isotope_summary(question)
   proof joining_keeps(text, lines, "\nCUT SHORT ")
   text + lines
 }
@@ -81,6 +81,16 @@ fn fragment_summary(question: Question, fragment: Fragment) -> Text {
     text.add("CUT SHORT {cutoff_text(cutoff, question.budget)}: ")
     text.add("a formula marked ? may contain this fragment.\n")
     proof starts_a_warning(text, start)
+  }
+
+  text
+}
+
+fn repeat_summary(question: Question) -> Text {
+  var text = ""
+  for repeat in question.left_out {
+    text.add("Fragment {exact_text(repeat.mass)} Da is left out: ")
+    text.add("it's within {question.fragment_tolerance} of {exact_text(repeat.earlier)}.\n")
   }
 
   text
