@@ -652,6 +652,63 @@ test "a mass that's left out doesn't count toward --min-fragments" with scenario
   })
 }
 
+fn heavy_message(fragment: Str, molecule: Str) -> Text {
+  "fragment {fragment} is heavier than the molecule, {molecule}: the molecule's mass comes first"
+}
+
+fn expect_too_heavy(arguments: Str, fragment: Str, molecule: Str) {
+  expect_refusal(arguments, "{heavy_message(fragment, molecule)} (see --help)")
+}
+
+test "a rising list of peaks is refused, by its first fragment" with scenarios {
+  with_tool(() => {
+    expect_too_heavy("109.064 137.0589 194.0804 -e chnops.csv -t 3ppm", "137.0589", "109.064")
+  })
+}
+
+test "a slip of the decimal point is refused" with scenarios {
+  rows = """
+    C,12,4,1,200,1.0816,0
+    H,1.00782503223,1,0,400,0.0115,0
+    N,14.00307400443,3,0,30,0.3653,0
+    O,15.99491461957,2,0,60,0.0381,0.2055
+    P,30.97376199842,3,0,5,0,0
+    S,31.9720711744,2,0,5,0.7896,4.4742
+    F,18.99840316273,1,0,10,0,0
+    Cl,34.968852682,1,0,5,0,31.9958
+    Br,78.9183376,1,0,3,0,97.2775
+    Si,27.97692653465,4,0,3,5.0801,3.3527
+    """
+  with_tool(() => {
+    write_file("t.csv", "{isotope_header}{rows}\n")
+    expect_too_heavy("194.0804 1940.804 -e t.csv -t 3ppm --min-fragments 1", "1940.804", "194.0804")
+  })
+}
+
+test "a fragment isn't too heavy if its tolerance touches the molecule's" with scenarios {
+  expect_report(
+    caffeine_rows,
+    "194.0804 194.0834 -t 0.001Da --fragment-tolerance 0.002Da",
+    """
+      Mass 194.0804 Da, within 0.001 Da: 2 formulas kept, 0 rejected.
+      Fragment 194.0834 Da, within 0.002 Da: 5 formulas.
+
+      Rank  Formula          Mass  Error/ppm  DBE  Fragments  194.0834
+         1  C8H10N4O2  194.080376      +0.13    6  0 of 1     -
+         2  C8H18OS2   194.079908      +2.54    0  0 of 1     -
+      """,
+  )
+}
+
+test "a fragment just past that is too heavy, even if it would be left out" with scenarios {
+  with_tool(() => {
+    write_file("t.csv", "{isotope_header}{caffeine_rows}\n")
+    masses = "194.0804 {each("", "194.0834")} 194.083400000001"
+    options = "-e t.csv -t 0.001Da --fragment-tolerance 0.002Da"
+    expect_too_heavy("{masses} {options}", "194.083400000001", "194.0804")
+  })
+}
+
 fn arguments_for(case: Case) -> Text {
   var words = "{case.mass} -e model.csv -t '{case.margin.text()}'"
   for peak in case.peaks { words.add(" {peak}") }
