@@ -84,6 +84,15 @@ spec fn asks(options: Options, question: Question) -> Bool {
     and question.budget.steps == options.max_steps
 }
 
+spec fn has_heavy_fragment(options: Options) -> Bool {
+  any mass in options.fragments {
+    masses.outweighs(
+      masses.window(mass, options.fragment_tolerance else options.tolerance),
+      masses.window(options.mass, options.tolerance),
+    )
+  }
+}
+
 // The only reasons to refuse a command line that was read.
 spec fn is_bad_input() -> Bool {
   io.read_text failed _
@@ -100,6 +109,11 @@ fn main() -> u8 {
   claim before analysis.analyze(question) {
     (any cli.read<Options>(_, _, _, _, _) returned options { asks(options, question) })
       and any elements.read_table(_) returned table { table == question.table }
+  }
+
+  // Nothing is answered if a fragment is too heavy, even one that would be left out.
+  claim before analysis.analyze(_) {
+    any cli.read<Options>(_, _, _, _, _) returned options { not has_heavy_fragment(options) }
   }
 
   // The table is read from all of the file that the user named.

@@ -740,6 +740,10 @@ fn model_result(given: Case, limit: StepLimit = StepLimit {}) -> CommandResult {
     return refusal("--rank-isotopes needs --isotopes")
   }
 
+  if given.peaks.first_where(peak => given.is_too_heavy(peak)) is some(peak) {
+    return refusal(heavy_message("{peak}", "{case.mass}"))
+  }
+
   if case.min_fragments > case.peaks.size {
     return refusal("--min-fragments is above the number of fragments")
   }
@@ -748,9 +752,11 @@ fn model_result(given: Case, limit: StepLimit = StepLimit {}) -> CommandResult {
   CommandResult { exit_code: if stdout.contains("CUT SHORT") { 1 } else { 0 }, stdout }
 }
 
-fn expect_same_as_model(case: Case) {
-  write_file("model.csv", case.csv())
-  expect run_command(arguments_for(case)) == model_result(case)
+fn expect_same_as_model(given: Case) {
+  write_file("model.csv", given.csv())
+  for case in given.with_and_without_heavy_peaks() {
+    expect run_command(arguments_for(case)) == model_result(case)
+  }
 }
 
 test "prints what a plain model does, and exits as it does" (case: Case) with scenarios {
@@ -802,10 +808,12 @@ fn step_limit_in(report: Str, steps: Int) -> StepLimit {
 }
 
 // A search either says that it ran out of steps, and has the first formulas, or it has them all.
-fn expect_honest_cuts(case: Case, steps: Int) {
-  write_file("model.csv", case.csv())
-  result = run_command("{arguments_for(case)} --max-steps {steps}")
-  expect result == model_result(case, step_limit_in(result.stdout, steps))
+fn expect_honest_cuts(given: Case, steps: Int) {
+  write_file("model.csv", given.csv())
+  for case in given.with_and_without_heavy_peaks() {
+    result = run_command("{arguments_for(case)} --max-steps {steps}")
+    expect result == model_result(case, step_limit_in(result.stdout, steps))
+  }
 }
 
 type Steps = Int where 0 <= it <= 60

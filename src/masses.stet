@@ -63,4 +63,11 @@ pub fn window(measured: Mass, tolerance: Tolerance) -> Window {
   Window { low: max(measured.units - margin, 1), high: measured.units + margin }
 }
 
+// Every mass that fits the fragment is above every mass that fits the molecule.
+pub spec fn outweighs(fragment: Window, molecule: Window) -> Bool {
+  every piece in fragment.low..=fragment.high {
+    every whole in molecule.low..=molecule.high { piece > whole }
+  }
+}
+
 pub fn exact_text(daltons: Daltons) -> Text { daltons.text().without_trailing_zeros() }

@@ -113,6 +113,13 @@ fn Margin.allows(self, measured: Int, mass: Int) -> Bool {
   }
 }
 
+fn Margin.width_in_fortieths(self, measured: Int) -> Int {
+  match self {
+    :daltons(daltons) => 40 * daltons
+    :fortieths(parts) => parts * measured
+  }
+}
+
 pub fn Case.margin_for_fragments(self) -> Margin { @fragment_margin else @margin }
 
 // Returns the peaks that count, and each one that's left out with the peak that it repeats.
@@ -125,6 +132,19 @@ pub fn Case.sifted_peaks(self) -> (List<Whole>, List<(Whole, Whole)>) {
   }
 
   (counted, left_out)
+}
+
+// The fitting masses needn't be whole, so this compares the edges, in fortieths of a dalton.
+pub fn Case.is_too_heavy(self, peak: Int) -> Bool {
+  lightest = 40 * peak - @margin_for_fragments().width_in_fortieths(peak)
+  lightest > 40 * @mass + @margin.width_in_fortieths(@mass)
+}
+
+// Many cases are refused for a heavy peak, so the command is also tried on what's left of them.
+pub fn Case.with_and_without_heavy_peaks(self) -> List<Case> {
+  peaks = @peaks.filter(peak => not @is_too_heavy(peak))
+  if peaks == @peaks { return [self] }
+  [self, Case { ..self, peaks, min_fragments: min(@min_fragments, peaks.size) }]
 }
 
 pub data Molecule { counts: List<Int>, mass: Int }
