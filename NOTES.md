@@ -27,10 +27,12 @@
     changes neither the summary nor the order of the rejected formulas.
 13. No fragment counts if it's within the tolerance of an earlier one that counts. Every other mass that I
     give as a fragment counts, unless the run is refused.
+14. A fragment is refused as too heavy only if no formula that fits my molecule could contain it.
 
 ## Other rules
 - The bonding checks are Senior's, with one valence for an element, and don't apply to fragments.
-- A fragment that's heavier than the molecule isn't refused, and is searched like any other.
+- A fragment that's too heavy is refused before `--min-fragments` is checked or the table is read. The masses
+  that are compared for that have 12 decimal places, as every formula's mass does.
 - Rejected formulas count toward `--max-formulas`, including those that isotopes reject.
 - A mass that's exactly on the edge of the tolerance fits.
 - Parts per million are of the measured mass. An error is positive if that's above the formula's mass.

@@ -94,6 +94,8 @@ Isotope peaks have two limits:
 ## What you give it
 **Masses** are in daltons, with up to 12 decimal places, and at most 1,000,000. They're all neutral
 masses, so take 1.007276 off the m/z of an [M+H]+ peak, and add it to that of an [M-H]- peak.
+The molecule's mass comes first. A fragment is refused as too heavy if every mass that fits it is above every
+mass that fits the molecule, each by its own tolerance. That goes for one that would be left out, too.
 
 **The table** is a CSV file like [examples/chnops.csv](examples/chnops.csv). Each row has an element's
 `symbol`, the `mass` of one atom, its `valence` (the bonds it forms, 1 to 255), and the `min` and `max`
@@ -169,8 +171,11 @@ the command has read. That it reads each row and each number as you wrote it is 
   `Error/ppm`. The same goes for how a formula is spelled, the rest of a reason's words and the layout.
 
 **The command,** once it has read your command line
-- It answers, or else it exits with 2 because the table couldn't be read or was refused, or because
-  `--min-fragments` is above the number of fragments that count. Which tables are refused is only tested.
+- It answers, or else it exits with 2 because the table couldn't be read or was refused, because a fragment
+  is too heavy, or because `--min-fragments` is above the number of fragments that count. Which tables are
+  refused is only tested.
+- It never answers if a fragment is too heavy, and no formula that fits the molecule could contain such a
+  fragment. Which one the message names is only tested.
 - It answers for the masses, the options and the table that it read. The table comes from the file that you
   named. So do `plus1` and `plus2`, which are read only with `--isotopes`.
 - No fragment counts if it's within the tolerance of an earlier one that counts. Every other mass that you

@@ -2,7 +2,7 @@
 import ./elements { Count, Element }
 import ./formulas { Formula, is_part_of, units_from, units_of, weighs }
 import ./groups { Group }
-import ./masses { Mass, Tolerance }
+import ./masses { Mass, Tolerance, outweighs }
 import ./search { Budget, Cutoff, Match }
 
 // The pieces are the formulas that fit the fragment's mass, closest first.
@@ -47,6 +47,21 @@ pub spec fn Fragment.is_decomposed(self, table: [Element], tolerance: Tolerance)
 
 spec fn is_under_max(table: [Element], piece: [Count]) -> Bool {
   piece.size == table.size and every i in 0..table.size { piece[i] <= table[i].max }
+}
+
+// No formula that fits the molecule can contain a fragment that's too heavy, whatever the table.
+pub proof fn too_heavy_is_in_no_formula(
+  table: [Element],
+  formula: [Count],
+  piece: [Count],
+  molecule: (Mass, Tolerance),
+  fragment: (Mass, Tolerance),
+) {
+  require outweighs(masses.window(fragment.0, fragment.1), masses.window(molecule.0, molecule.1))
+  require weighs(table, formula, molecule.0, molecule.1), is_part_of(piece, formula)
+  claim not weighs(table, piece, fragment.0, fragment.1)
+
+  formulas.part_is_no_heavier(table, piece, formula, 0)
 }
 
 // The least counts are for the whole molecule, and a piece of it may have fewer.

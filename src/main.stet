@@ -5,7 +5,7 @@ import ./analysis { Question, is_cut_short }
 import ./bonding { Checks, Rule }
 import ./elements
 import ./isotopes { Heights, Isotopes, Leeway }
-import ./masses { Mass, Tolerance }
+import ./masses { Mass, Tolerance, exact_text }
 import ./repeats { has_each_peak_once }
 import ./report
 import ./search { Budget }
@@ -44,6 +44,13 @@ Options is cli.Cli {
 }
 
 fn Options.tolerance_for_fragments(self) -> Tolerance { @fragment_tolerance else @tolerance }
+
+fn Options.first_heavy_fragment(self) -> Mass? {
+  claim (result is not none) == has_heavy_fragment(self)
+
+  molecule = masses.window(@mass, @tolerance)
+  @fragments.first_where(mass => masses.window(mass, @tolerance_for_fragments()).is_above(molecule))
+}
 
 const exit_cut_short: u8 = 1
 const exit_bad_input: u8 = 2
@@ -99,8 +106,9 @@ spec fn is_bad_input() -> Bool {
     or elements.read_table failed _
     or elements.read_abundances failed _
     or any cli.read<Options>(_, _, _, _, _) returned options {
-      options.min_fragments
-        > repeats.sift(options.fragments, options.tolerance_for_fragments()).counted.size
+      has_heavy_fragment(options)
+        or options.min_fragments
+          > repeats.sift(options.fragments, options.tolerance_for_fragments()).counted.size
     }
 }
 
@@ -160,6 +168,12 @@ fn main() -> u8 {
   options = cli.read<Options>("formulas", prints_help: false) catch e {
     if e.reason is not :help { return cli.report(e) }
     return print(e.help.map(line => "{line}\n").join(""), 0)
+  }
+
+  if options.first_heavy_fragment() is some(heavy) {
+    message = "fragment {exact_text(heavy)} is heavier than the molecule, "
+      + "{exact_text(options.mass)}: the molecule's mass comes first"
+    return cli.report(cli.invalid("formulas", system.unquoted_line(message)))
   }
 
   sifted = repeats.sift(options.fragments, options.tolerance_for_fragments())

@@ -63,6 +63,12 @@ pub fn window(measured: Mass, tolerance: Tolerance) -> Window {
   Window { low: max(measured.units - margin, 1), high: measured.units + margin }
 }
 
+pub fn Window.is_above(self, other: Window) -> Bool {
+  claim result == outweighs(self, other)
+
+  @low > other.high
+}
+
 // Every mass that fits the fragment is above every mass that fits the molecule.
 pub spec fn outweighs(fragment: Window, molecule: Window) -> Bool {
   every piece in fragment.low..=fragment.high {

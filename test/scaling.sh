@@ -33,5 +33,5 @@ compare() {
 compare 610.153385 592.14282 10ppm                      # Few formulas contain the fragment.
 compare 610.153385 464.095476 0.02Da                    # Many do.
 compare 610.153385 610.153385 10ppm                     # Each contains only itself.
-compare 592.14282 610.153385 10ppm --min-fragments 1    # None does, and each says what it lacks.
+compare 610.153385 610.1 10ppm --min-fragments 1        # None does, and each says what it lacks.
 compare 2000.5 1900.4 5ppm                              # Both searches are cut short.
