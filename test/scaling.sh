@@ -2,10 +2,7 @@
 # Checks that comparing formulas with fragments takes the built program, $PROGRAM, only a few times
 # as long as listing them. Trying each formula on each piece takes up to some hundred times as long.
 set -eu
-
-printf '%s\n' symbol,mass,valence,min,max C,12,4,1,200 H,1.00782503223,1,0,400 \
-  N,14.00307400443,3,0,30 O,15.99491461957,2,0,60 P,30.97376199842,3,0,5 S,31.9720711744,2,0,5 \
-  F,18.99840316273,1,0,10 Cl,34.968852682,1,0,5 Br,78.9183376,1,0,3 Si,27.97692653465,4,0,3 > ten.csv
+. "$(dirname "$0")/tables.sh"
 
 # With the bonding checks off, every formula is compared. Any search may be cut short.
 run() {
