@@ -86,8 +86,11 @@ pub fn analyze(question: Question) -> Answer {
   claim result.cutoff == searched.cutoff
   claim result.ranked.size + result.rejected.size == searched.matches.size
   claim every fragment in result.fragments {
-    fragment == fragments.decompose(
-      question.table, fragment.mass, question.fragment_tolerance, question.budget,
+    identical(
+      fragment,
+      fragments.decompose(
+        question.table, fragment.mass, question.fragment_tolerance, question.budget,
+      ),
     )
   }
 
@@ -172,7 +175,7 @@ pub proof fn isotopes_only_reject(question: Question) {
   plain_question = Question { ..question, isotopes: none }
   if analyze(question) returns narrowed {
     if analyze(plain_question) returns plain {
-      prove narrowed.fragments == plain.fragments
+      prove identical(narrowed.fragments, plain.fragments)
       prove every one in narrowed.ranked { plain.ranked.has(one) } by {
         prove every other in plain.ranked + plain.rejected {
           if other.formula == one.formula { other == one }
@@ -195,7 +198,7 @@ pub proof fn isotopes_only_reject(question: Question) {
 pub proof fn misses_only_reorder(question: Question) {
   claim if analyze(question) returns switched {
     if analyze(Question { ..question, ranks_by_miss: false }) returns plain {
-      switched == Answer { ..plain, ranked: switched.ranked }
+      identical(switched, Answer { ..plain, ranked: switched.ranked })
         and is_permutation(switched.ranked, plain.ranked)
         and if question.isotopes is some(measured) {
           keeps_order_of_equal_misses(measured, switched.ranked, plain.ranked)
@@ -206,7 +209,7 @@ pub proof fn misses_only_reorder(question: Question) {
   plain_question = Question { ..question, ranks_by_miss: false }
   if analyze(question) returns switched {
     if analyze(plain_question) returns plain {
-      prove switched.fragments == plain.fragments
+      prove identical(switched.fragments, plain.fragments)
       window = masses.window(question.mass, question.tolerance)
       matches = search.find(question.table, window, question.budget).matches
 

@@ -12,6 +12,7 @@ pub type Fragment {
   pub readonly cutoff: Cutoff?,
   group: Group,
 }
+  claim @group.is_for(@pieces)
   claim every place in 0..@pieces.size { @group.leads_to(@pieces, place) }
 
 // It's unknown if no piece that was found will do, but the search for them was cut short.

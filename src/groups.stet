@@ -1,12 +1,17 @@
 // Finds the first piece in a list that's part of a formula, without trying each of them.
 //
 // The pieces are halved into groups with similar counts, and so on until the groups are small. If a
-// formula has less of an element than each piece of a group needs, that whole group is skipped.
+// formula has less of an element than each piece of a group needs, that whole group is skipped. The
+// pieces of a small group are tried all at once, by a sieve.
 import ./elements { Count }
 import ./formulas { Formula, fits_in, is_part_of }
 import ./search { Match }
+import ./sieves { Sieve }
 
-const small_group = 8
+// A larger sieve is little quicker, and takes more memory for each piece if the counts vary widely.
+const default_sieve_size = 4096
+
+type SieveSize = Size where it >= 1
 
 // A piece is known by its place in the list.
 pub type Group {
@@ -15,13 +20,20 @@ pub type Group {
   contents: Contents,
 }
 
-type Contents = places(List<Size>) | halves(List<Group>)
+type Contents = sieve(Sieve) | halves(List<Group>)
 
 // The piece is in the group, and is within the bounds of each group on the way down to it.
 pub spec fn Group.leads_to(self, pieces: [Match], place: Int) -> Bool {
   @first <= place < pieces.size and is_part_of(@floor, pieces[place].formula) and match @contents {
-    :places(places) => any one in places { one == place }
+    :sieve(sieve) => any one in sieve.places { one == place }
     :halves(halves) => any half in halves { half.leads_to(pieces, place) }
+  }
+}
+
+pub spec fn Group.is_for(self, pieces: [Match]) -> Bool {
+  match @contents {
+    :sieve(sieve) => sieve.is_for(pieces)
+    :halves(halves) => every half in halves { half.is_for(pieces) }
   }
 }
 
@@ -29,26 +41,28 @@ pub spec fn are_for_one_table(pieces: [Match]) -> Bool {
   every piece in pieces { piece.formula.size == pieces[0].formula.size }
 }
 
-pub fn of_all(pieces: [Match]) -> Group {
+pub fn of_all(pieces: [Match], sieve_size: SieveSize = default_sieve_size) -> Group {
   proved require are_for_one_table(pieces)
-  claim every place in 0..pieces.size { result.leads_to(pieces, place) }
+  claim result.is_for(pieces) and every place in 0..pieces.size { result.leads_to(pieces, place) }
 
-  if pieces.is_empty() { return Group { first: 0, floor: [], contents: :places([]) } }
-  gather(pieces, List.filled_by(pieces.size, place => place))
+  if pieces.is_empty() { return Group { first: 0, floor: [], contents: :halves([]) } }
+  gather(pieces, List.filled_by(pieces.size, place => place), sieve_size)
 }
 
-fn gather(pieces: [Match], take places: List<Size>) -> Group {
+fn gather(pieces: [Match], take places: List<Size>, sieve_size: SieveSize) -> Group {
   proved require are_for_one_table(pieces)
-  claim every place in old places { result.leads_to(pieces, place) }
+  claim result.is_for(pieces) and every place in old places { result.leads_to(pieces, place) }
 
   first = places.min() else panic("a group has a piece")
   (floor, ceiling) = count_ranges(pieces, places)
-  if places.size <= small_group { return Group { first, floor, contents: :places(places) } }
+  if places.size <= sieve_size {
+    return Group { first, floor, contents: :sieve(sieves.of(pieces, places, floor.size)) }
+  }
 
   widest = widest_range(floor, ceiling)
   places.sort_by_int(place => pieces[place].formula[widest])
   upper = places.split_off(places.size / 2)
-  var halves: List<Group> = [gather(pieces, places), gather(pieces, upper)]
+  var halves: List<Group> = [gather(pieces, places, sieve_size), gather(pieces, upper, sieve_size)]
   halves.sort_by(half => half.first)  // An early find rules out more of the other half.
   Group { first, floor, contents: :halves(halves) }
 }
@@ -80,6 +94,7 @@ fn widest_range(floor: [Count], ceiling: [Count]) -> Size {
 // Otherwise it returns `end`.
 pub fn Group.first_part(self, pieces: [Match], formula: [Count], end: Size) -> Size {
   require end <= pieces.size
+  proved require @is_for(pieces)
   claim result <= end and if result < end { is_part_of(pieces[result].formula, formula) }
   claim every place in 0..result {
     if @leads_to(pieces, place) { not is_part_of(pieces[place].formula, formula) }
@@ -89,9 +104,7 @@ pub fn Group.first_part(self, pieces: [Match], formula: [Count], end: Size) -> S
 
   var best = end
   match @contents {
-    :places(places) => for place in places {
-      if place < best and fits_in(pieces[place].formula, formula) { best = place }
-    }
+    :sieve(sieve) => if sieve.first_part(pieces, formula) is some(place) { best = min(place, end) }
     :halves(halves) => for half in halves { best = half.first_part(pieces, formula, best) }
   }
 

@@ -3,6 +3,7 @@ import random
 type Pieces = Int where 0 <= it <= 300
 type Elements = Int where 1 <= it <= 5
 type Spread = Int where 1 <= it <= 12
+type Members = Int where 1 <= it <= 200
 
 // The lists are long enough to be halved several times, which the model's fragments seldom are.
 test "finds the piece that trying each of them finds" (
@@ -10,13 +11,14 @@ test "finds the piece that trying each of them finds" (
   size: Pieces,
   elements: Elements,
   spread: Spread,
+  sieve_size: Members,
 ) {
   var rng = random.new(seed)
   pieces = List.filled_by(size, _ => {
     Match { formula: List.filled_by(elements, _ => Count(rng.below(spread))), units: 0 }
   })
 
-  group = of_all(pieces)
+  group = of_all(pieces, sieve_size)
   for _ in 0..50 {
     formula = List.filled_by(elements, _ => Count(rng.below(spread)))
     expected = pieces.find_where(piece => fits_in(piece.formula, formula)) else size
