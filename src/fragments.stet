@@ -10,9 +10,10 @@ pub type Fragment {
   pub readonly mass: Mass,
   pub readonly pieces: List<Match>,
   pub readonly cutoff: Cutoff?,
+  table: List<Element>,
   group: Group,
 }
-  claim @group.is_for(@pieces)
+  claim @group.is_for(@pieces) and groups.are_weighed(@table, @pieces)
   claim every place in 0..@pieces.size { @group.leads_to(@pieces, place) }
 
 // It's unknown if no piece that was found will do, but the search for them was cut short.
@@ -82,7 +83,7 @@ pub fn decompose(table: [Element], mass: Mass, tolerance: Tolerance, budget: Bud
   prove every piece in outcome.matches { piece.units == units_of(table, piece.formula) }
   pieces = outcome.matches.sorted_by(piece => (piece.units - mass.units).abs())
   group = groups.of_all(pieces)
-  Fragment { mass, pieces, cutoff: outcome.cutoff, group }
+  Fragment { mass, pieces, cutoff: outcome.cutoff, table, group }
 }
 
 // Gives the closest piece that the formula has the atoms for.
@@ -95,7 +96,7 @@ pub fn Fragment.support(self, formula: [Count]) -> Support {
       and every piece in @pieces { not is_part_of(piece.formula, formula) }
   }
 
-  place = @group.first_part(@pieces, formula, @pieces.size)
+  place = @group.first_part(@table, @pieces, formula, @pieces.size)
   if place < @pieces.size { return :contains(@pieces[place].formula) }
 
   if @cutoff is none { :lacks } else { :unknown }

@@ -1,4 +1,5 @@
 import random
+import ./samples { chnops }
 
 type Pieces = Int where 0 <= it <= 300
 type Elements = Int where 1 <= it <= 5
@@ -14,14 +15,16 @@ test "finds the piece that trying each of them finds" (
   sieve_size: Members,
 ) {
   var rng = random.new(seed)
+  table = copy chnops()[..elements]
   pieces = List.filled_by(size, _ => {
-    Match { formula: List.filled_by(elements, _ => Count(rng.below(spread))), units: 0 }
+    formula = List.filled_by(elements, _ => Count(rng.below(spread)))
+    Match { formula, units: List.filled_by(elements, i => formula[i] * table[i].mass.units).sum() }
   })
 
   group = of_all(pieces, sieve_size)
   for _ in 0..50 {
     formula = List.filled_by(elements, _ => Count(rng.below(spread)))
     expected = pieces.find_where(piece => fits_in(piece.formula, formula)) else size
-    expect group.first_part(pieces, formula, size) == expected
+    expect group.first_part(table, pieces, formula, size) == expected
   }
 }
