@@ -47,6 +47,15 @@ test "ditto marks that would hide an element are refused" {
 expect refusal("symbol,mass,valence,min,max,\"\nH,1,1,0,9,\"\nC,12,4,0,9,x\n")
   == "a quote hides the rows after it, on line 1"
 
+test "ditto marks in several columns are refused too, if they would hide an element" {
+  text = """
+    a,b,symbol,mass,valence,min,max,c,d
+    x,x,N,14,3,0,10,",x
+    ",",O,16,2,0,30,x,"
+    """
+  expect refusal(text) == "a quote hides the rows after it, on line 2"
+}
+
 // Notes as a spreadsheet would write them, and as a person might type them.
 const proper_notes: List<Text> = ["", "NIST", "\"Wang, Audi\"", "\"5\"\" disk\"", "\"AME,\n2020\""]
 const typed_notes: List<Text> = ["\"", "\"NIST", "NIST\"", "\"\"", "NIST, 2020", "#"]

@@ -709,6 +709,15 @@ test "a fragment just past that is too heavy, even if it would be left out" with
   })
 }
 
+test "ditto marks that would hide oxygen are refused, however the line ends" with scenarios {
+  with_tool(() => {
+    start = "symbol,mass,valence,min,max,note\nC,12,4,1,80,NIST\nH,1.00782503223,1,0,160,NIST\n"
+    end = each("\n", "\r\n", "\r")
+    write_file("t.csv", "{start}N,14.00307400443,3,0,10,\"{end}O,15.99491461957,2,0,30,\"\n")
+    expect_refusal("194.0804 -e t.csv -t 3ppm", "t.csv: a quote hides the rows after it, on line 4")
+  })
+}
+
 fn arguments_for(case: Case) -> Text {
   var words = "{case.mass} -e model.csv -t '{case.margin.text()}'"
   for peak in case.peaks { words.add(" {peak}") }
