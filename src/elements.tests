@@ -60,31 +60,65 @@ test "ditto marks in several columns are refused too, if they would hide an elem
 const proper_notes: List<Text> = ["", "NIST", "\"Wang, Audi\"", "\"5\"\" disk\"", "\"AME,\n2020\""]
 const typed_notes: List<Text> = ["\"", "\"NIST", "NIST\"", "\"\"", "NIST, 2020", "#"]
 
-// A row of the table, with a note at the given column.
-fn with_note(row: Str, column: Int, note: Str) -> Text {
+const line_ends: List<Text> = ["\n", "\r\n", "\r"]
+const rows: List<Text> = ["symbol,mass,valence,min,max", "H,1,1,0,9", "C,12,4,1,8", "N,14,3,2,7"]
+
+// A row of the table, with a note at each of the given columns, which are in rising order.
+fn with_notes(row: Str, columns: [Int], notes: [Text]) -> Text {
   var cells = row.split(',').map(cell => "{cell}")
-  cells.insert(column, note)
-  "{cells.join(",")}\n"
+  for i, column in columns { cells.insert(column, notes[i]) }
+  cells.join(",")
 }
 
 test "whatever the notes say, every row is read as it's written or the table is refused" {
-  rows = ["symbol,mass,valence,min,max", "H,1,1,0,9", "C,12,4,1,8", "N,14,3,2,7"]
   column = each(0, 2, 5)
   notes = proper_notes + typed_notes
   first_row = each(0..3)
   (first, second) = (each(notes), each(notes))
+  end = each(line_ends)
   var text = ""
   for i, row in rows {
     note = if i == first_row { first } else if i == 3 { second } else { "x" }
-    text.add(with_note(row, column, note))
+    text.add(with_notes(row, [column], [note]) + if first_row <= i < 3 { end } else { "\n" })
   }
 
   table = read_table(text) catch _ {
-    expect typed_notes.has(first) or typed_notes.has(second)
+    expect typed_notes.has(first) or typed_notes.has(second) or end == "\r"
     return
   }
 
   expect table == read_table(rows.join("\n"))
+}
+
+const note_columns: List<List<Int>> = [[0, 1, 7, 8], [0, 3, 4, 8], [2, 3, 6, 7], [5, 6, 7, 8]]
+
+test "wherever two lines have ditto marks, every row is read or the table is refused" {
+  (columns, end, upper) = (each(note_columns), each(line_ends), each(0..3))
+  for marks in 0..256 {
+    var text = ""
+    for i, row in rows {
+      bits = if i == upper { marks % 16 } else if i == upper + 1 { marks / 16 } else { 0 }
+      notes = List.filled_by(4, n => if (bits >> n) % 2 == 1 { "\"" } else { "note {n}" })
+      text.add(with_notes(row, columns, notes) + if i == upper { end } else { "\n" })
+    }
+
+    table = read_table(text) catch _ { continue }
+    expect table == read_table(rows.join("\n"))
+  }
+}
+
+test "a quoted note with any line break is accepted, unless it has four commas" {
+  (columns, end, commas) = (each(note_columns), each(line_ends), each(0..=4))
+  other = each("x", "\"a, b,\nc, d\"", "\"a, b,\rc, d\"", "\"a, b, c, d, e, f, g, h, i\"")
+  var notes: List<Text> = [other, other, other, other]
+  notes[each(0..4)] = "\"AME{end}2020{",".repeat(commas)}\""
+  text =
+    with_notes(rows[0], columns, ["a", "b", "c", "d"]) + "\n" + with_notes(rows[1], columns, notes)
+  if commas < 4 {
+    expect read_table(text) == read_table(rows[..2].join("\n"))
+  } else {
+    expect refusal(text) == "a quote hides the rows after it, on line 2"
+  }
 }
 
 type Fraction = Int where 0 <= it < 1_000_000_000_000
