@@ -28,6 +28,7 @@
 13. No fragment counts if it's within the tolerance of an earlier one that counts. Every other mass that I
     give as a fragment counts, unless the run is refused.
 14. A fragment is refused as too heavy only if no formula that fits my molecule could contain it.
+15. No row of my table is left out without my being told.
 
 ## Other rules
 - The bonding checks are Senior's, with one valence for an element, and don't apply to fragments.
@@ -64,5 +65,7 @@
   ignored, and so are spaces around cells and the case of the headings.
 - The table has to be UTF-8, with no heading used twice. An empty line is skipped, but a row of empty
   cells is refused.
-- A table is refused if a quoted cell has a line break and four or more commas, since it may be hiding
-  a row. Ditto marks (`"`) on two rows make such a cell.
+- A table is refused if a quoted cell has a line break (LF, CR LF or CR) and four or more commas, since it may
+  be hiding a row. Ditto marks (`"`) on two rows make such a cell.
+- Ditto marks in several columns can spread those commas over a row's cells. So a row is also refused if it has
+  a line break, four commas in its cells together, and a symbol and four numbers besides its own.

@@ -41,16 +41,31 @@ pub TableError is Shown {
 
 fn is_symbol(text: Str) -> Bool { text.bytes is ['A'..='Z'] | ['A'..='Z', 'a'..='z'] }
 
+const line_breaks = ascii_set("\r\n")
+const separators = ascii_set(",\r\n")
+
 // CSV reads all that's between two quotes as one cell, so ditto marks on two rows would join them.
 // A note may have several lines, but not with the commas of a whole row.
-fn could_hide_a_row(cells: [Text]) -> Bool {
+fn could_hide_a_row(cells: [Text], own_elements: Int) -> Bool {
   commas_in_a_row = csv.column_names<Element>().size - 1
-  cells.sum(cell => if cell.has('\n') { cell.count(",") } else { 0 }) >= commas_in_a_row
+  broken = cells.filter(cell => cell.find_in(line_breaks) is not none)
+  if broken.is_empty() { return false }
+  if broken.any(cell => cell.count(",") >= commas_in_a_row) { return true }
+
+  // Ditto marks in several columns can put those commas in other cells.
+  cells.sum(cell => cell.count(",")) >= commas_in_a_row and elements_in(cells) > own_elements
+}
+
+// How many elements the cells have a symbol and four numbers for, inside quotes or not.
+fn elements_in(cells: [Text]) -> Int {
+  text = cells.join(",")
+  words = text.split_in(separators).map(word => word.trim())
+  min(words.count(word => is_symbol(word)), words.count(word => word.to_float() is not none) / 4)
 }
 
 fn open_table(text: Str) -> csv.Reader {
   var reader = csv.named_reader(text, ',')
-  if could_hide_a_row(reader.names) { fail TableError.hidden_rows(reader.line) }
+  if could_hide_a_row(reader.names, own_elements: 0) { fail TableError.hidden_rows(reader.line) }
   reader.rename_columns(name => name.trim().lower_ascii())
   reader
 }
@@ -59,7 +74,7 @@ fn open_table(text: Str) -> csv.Reader {
 pub fn read_table(text: Str) -> List<Element> {
   var reader = open_table(text), elements = List<Element>()
   while reader.next() {
-    if could_hide_a_row(reader.row) { fail TableError.hidden_rows(reader.line) }
+    if could_hide_a_row(reader.row, own_elements: 1) { fail TableError.hidden_rows(reader.line) }
     element = reader.decode<Element>(csv.RecordOptions { trim_cells: true })
     if elements.any(earlier => earlier.symbol == element.symbol) {
       fail TableError.repeated(element.symbol, reader.line)

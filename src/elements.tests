@@ -56,6 +56,16 @@ test "ditto marks in several columns are refused too, if they would hide an elem
   expect refusal(text) == "a quote hides the rows after it, on line 2"
 }
 
+test "so are those on a row that has a proper note of two lines" {
+  text = """
+    a,b,symbol,mass,valence,min,max,c,d
+    "a,x,C,12,4,1,8,","
+    x,",N,14,3,1,7,"a
+    b","a,b"
+    """
+  expect refusal(text) == "a quote hides the rows after it, on line 2"
+}
+
 // Notes as a spreadsheet would write them, and as a person might type them.
 const proper_notes: List<Text> = ["", "NIST", "\"Wang, Audi\"", "\"5\"\" disk\"", "\"AME,\n2020\""]
 const typed_notes: List<Text> = ["\"", "\"NIST", "NIST\"", "\"\"", "NIST, 2020", "#"]
