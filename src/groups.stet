@@ -1,6 +1,6 @@
 // Finds the first piece in a list that's part of a formula, without trying each of them.
 //
-// The pieces are halved into groups with similar counts, and so on until the groups are small. If a
+// The pieces are split into groups with similar counts, and so on until the groups are small. If a
 // formula has less of an element than each piece of a group needs, that whole group is skipped. So
 // is a group that can use too few of the formula's atoms to make up a piece's mass. The pieces of a
 // small group are tried all at once, by a sieve.
@@ -76,9 +76,9 @@ fn gather(pieces: [Match], take places: List<Size>, sieve_size: SieveSize) -> Gr
     return Group { first, floor, ceiling, lightest, contents: :sieve(sieve) }
   }
 
-  widest = widest_range(floor, ceiling)
-  places.sort_by_int(place => pieces[place].formula[widest])
-  upper = places.split_off(places.size / 2)
+  (element, lower_size) = choose_split(pieces, places, floor, ceiling)
+  places.sort_by_int(place => pieces[place].formula[element])
+  upper = places.split_off(lower_size)
   var halves: List<Group> = [gather(pieces, places, sieve_size), gather(pieces, upper, sieve_size)]
   halves.sort_by(half => half.first)  // An early find rules out more of the other half.
   Group { first, floor, ceiling, lightest, contents: :halves(halves) }
@@ -102,11 +102,20 @@ fn count_ranges(pieces: [Match], places: [Size]) -> (Formula, Formula) {
   (floor, ceiling)
 }
 
-// Chooses the element to halve a group by, which only speed depends on. Square roots favor the low
-// counts, where one more atom rules out more formulas.
-fn widest_range(floor: [Count], ceiling: [Count]) -> Size {
-  widths = List.filled_by(floor.size, i => F64(ceiling[i]).sqrt() - F64(floor[i]).sqrt())
-  widths.find_max_by(width => width) else panic("a table has an element")
+// Chooses the element to split a group by, and how many pieces go in the lower half. Only speed
+// depends on that. A heavy element rules out the most formulas, so long as no count of it is in
+// both halves.
+fn choose_split(pieces: [Match], places: [Size], floor: [Count], ceiling: [Count]) -> (Size, Size) {
+  for i in reverse 0..floor.size {
+    if floor[i] == ceiling[i] { continue }
+    mean = places.sum(place => Int(pieces[place].formula[i])) / places.size
+    lower_size = places.count(place => pieces[place].formula[i] <= mean)
+
+    // A split that's any more lopsided would make the groups nest too deeply.
+    if 16 * min(lower_size, places.size - lower_size) >= places.size { return (i, lower_size) }
+  }
+
+  (floor.size - 1, places.size / 2)
 }
 
 // Returns the place of the group's first piece that's part of the formula, if that's before `end`.
