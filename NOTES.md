@@ -1,11 +1,7 @@
 # Notes
 
 ## Open questions about the spec
-1. Should `--rank-isotopes` put a smaller miss above more fragments? Its ticket says that a smaller miss
-   ranks higher, but doesn't mention fragments, and rule 6 says that more fragments never rank lower. The two
-   clash when a formula has a smaller miss and fewer fragments than another. For now rule 6 wins, so the miss
-   orders the formulas that were found to contain equally many fragments. That's so even if a fragment's
-   search was cut short. If the miss should come first, rule 6 needs an exception for the switch.
+None.
 
 ## Rules that must always hold
 1. Every formula within my limits and tolerance is found, unless the output says it was cut short.
@@ -58,6 +54,7 @@
 - Spaces around a height are ignored. An empty height, as in `100,10,`, is refused.
 - An `--isotope-tolerance` or `--isotope-floor` that isn't from 0 to 100 is refused, even without
   `--isotopes`.
+- With `--rank-isotopes`, more fragments come before a smaller miss, even if a fragment's search was cut short.
 - Rejected formulas are in order of fragments, and then of error, even with `--rank-isotopes`.
 - A search that's cut short lists the formulas it met first, which have the fewest of the heavy elements.
 - If the output's reader stops early, as `head` does, the exit code is 3 and there's no message.

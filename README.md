@@ -124,11 +124,19 @@ as may `plus1`, `plus2` and the other two isotope options.
 | `--max-steps N` | Cuts a search short after trying this many atom counts (a billion, or a few seconds). |
 
 The molecule and each fragment have a search of their own. One that's cut short prints a line that starts
-with `CUT SHORT`. Most runs take under a second. When the molecule and a fragment each have 100,000
-formulas, comparing them takes about half a second, or 3 with the bonding checks off. A million
-formulas with six fragments take about 20 seconds and 2 GB of memory, or several minutes with the
-bonding checks off. Isotope peaks add about 3 seconds for each million formulas that pass those checks,
-and `--rank-isotopes` 4 to 8 for each million that are kept.
+with `CUT SHORT`. Most runs take under a second. These large ones were measured on one core:
+
+| Run | Seconds | Memory |
+|-|-:|-:|
+| A molecule and a fragment with 100,000 formulas each, with or without the bonding checks | 0.4 | 0.1 GB |
+| A peptide with 100,000 formulas of 19 residues, and twelve fragments | 1.3 | 0.3 GB |
+| Paclitaxel with 100,000 formulas of ten elements, and 200 fragments | 4.5 | 1.1 GB |
+| Paclitaxel with a million formulas, and six fragments | 6 | 1.3 GB |
+| The same with `--skip connected` | 11 | 1.7 GB |
+| The same with every bonding check off, depending on the fragments | 15 to 25 | 2.5 GB |
+
+Isotope peaks add about 2 seconds for each million formulas that pass the bonding checks, and
+`--rank-isotopes` about 3 for each million that are kept.
 
 It exits with 0 after a complete search (even if nothing fits), 1 if one was cut short, 2 for bad input,
 and 3 if its output couldn't be written in full. A crash gives 101, or 102 if memory ran out.
@@ -188,7 +196,7 @@ the command has read. That it reads each row and each number as you wrote it is 
 The command's whole output and exit code are compared with those of a plain model, which weighs every
 formula of a small table. That test draws each option. The model is told where `--max-steps` stopped a search.
 - Reading the command line and the table, with every row and every digit of a mass, a height or an
-  abundance, and refusing bad input.
+  abundance, and refusing bad input. That includes a table in which ditto marks would hide a row.
 - Hill order, the rounding of masses, errors and measured peaks, the report's wording and its layout.
 - The counts and the isotope lines at the top of the report, and that just the searches which were cut
   short each have a `CUT SHORT` line that names the right limit.
