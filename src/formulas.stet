@@ -34,14 +34,6 @@ pub spec fn is_part_of(piece: [Count], formula: [Count]) -> Bool {
   piece.size == formula.size and every i in 0..piece.size { piece[i] <= formula[i] }
 }
 
-pub proof fn part_is_no_heavier(table: [Element], piece: [Count], formula: [Count], start: Int) {
-  require is_part_of(piece, formula)
-  claim units_from(table, piece, start) <= units_from(table, formula, start)
-  decreases table.size - start
-
-  if 0 <= start < table.size { part_is_no_heavier(table, piece, formula, start + 1) }
-}
-
 pub fn fits_in(piece: [Count], formula: [Count]) -> Bool {
   require piece.size == formula.size
   claim result == is_part_of(piece, formula)

@@ -62,8 +62,6 @@ pub proof fn too_heavy_is_in_no_formula(
   require outweighs(masses.window(fragment.0, fragment.1), masses.window(molecule.0, molecule.1))
   require weighs(table, formula, molecule.0, molecule.1), is_part_of(piece, formula)
   claim not weighs(table, piece, fragment.0, fragment.1)
-
-  formulas.part_is_no_heavier(table, piece, formula, 0)
 }
 
 // The least counts are for the whole molecule, and a piece of it may have fewer.

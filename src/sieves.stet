@@ -33,7 +33,6 @@ fn levels_of(counts: [Count]) -> List<Level> {
 
   var order = List.filled_by(counts.size, member => Size(member))
   order.sort_by_int(member => counts[member])
-  prove order.all_distinct(member => member)
   prove every member in 0..counts.size { order.has(member) }
 
   var levels = List<Level>(), needing = BitSet.new().complement(counts.size)
