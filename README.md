@@ -101,7 +101,8 @@ mass that fits the molecule, each by its own tolerance. That goes for one that w
 `symbol`, the `mass` of one atom, its `valence` (the bonds it forms, 1 to 255), and the `min` and `max`
 number of its atoms in the molecule (up to a billion). With `--isotopes`, each row also needs `plus1` and
 `plus2`: how common the element's isotopes one and two daltons heavier are, in percent of the listed one,
-from 0 to 1,000. An empty cell isn't 0. Without `--isotopes`, those columns are ignored.
+from 0 to 1,000. An empty cell isn't 0. Without `--isotopes`, those columns change no answer, and nor do
+`--isotope-tolerance` and `--isotope-floor`.
 
 **Heights** are in any one unit, from 0 to 10^12, and M's is above 0. They may have up to 6 decimal places,
 as may `plus1`, `plus2` and the other two isotope options.
