@@ -718,6 +718,109 @@ test "ditto marks that would hide oxygen are refused, however the line ends" wit
   })
 }
 
+test "one more fragment outranks a much smaller miss" with scenarios {
+  expect_report(
+    rutin_rows,
+    "610.1541 464.0955 302.0427 85.0528 -t 2ppm --isotopes 184000,55500,14200 --rank-isotopes",
+    """
+      Mass 610.1541 Da, within 2 ppm: 2 formulas kept, 1 rejected.
+      Fragment 464.0955 Da, within 2 ppm: 5 formulas.
+      Fragment 302.0427 Da, within 2 ppm: 3 formulas.
+      Fragment 85.0528 Da, within 2 ppm: 1 formula.
+      Isotope M+1 30.16%, within 3.02 points.
+      Isotope M+2 7.72%, within 0.77 points.
+
+      Rank  Formula            Mass  Error/ppm  DBE  M+1/%  M+2/%  Miss  Fragments  464.0955   302.0427  85.0528
+         1  C28H26N4O12  610.154722      -1.02   18  32.50   7.58  2.48  3 of 3     C21H20O12  C15H10O7  C4H7NO
+         2  C27H30O16    610.153385      +1.17   13  30.16   7.68  0.05  2 of 3     C21H20O12  C15H10O7  -
+
+      Rejected           Mass  Error/ppm  Why
+      C26H24N7O11  610.153380      +1.18  parity: the valences add up to 171, which is odd
+      """,
+  )
+}
+
+test "a rejected formula counts toward --max-formulas" with scenarios {
+  with_tool(() => expect_output("194.0804 -t 3ppm --max-formulas 2", 1, """
+    Mass 194.0804 Da, within 3 ppm: 1 formula kept, 1 rejected.
+    CUT SHORT at --max-formulas 2: better formulas may be missing.
+
+    Rank  Formula          Mass  Error/ppm  DBE
+       1  C8H10N4O2  194.080376      +0.13    6
+
+    Rejected          Mass  Error/ppm  Why
+    C4H13N5O2P  194.080687      -1.48  parity: the valences add up to 51, which is odd
+    """))
+}
+
+test "a mass that repeats a fragment whose search was cut short is left out" with scenarios {
+  options = "-t 1ppm --fragment-tolerance 0.01Da --max-formulas 4 --min-fragments 1"
+  with_tool(() => expect_output("194.08 137.0589 50.5 137.06 {options}", 1, """
+    Mass 194.08 Da, within 1 ppm: 1 formula kept, 0 rejected.
+    Fragment 137.0589 Da, within 0.01 Da: 4 formulas.
+    CUT SHORT at --max-formulas 4: a formula marked ? may contain this fragment.
+    Fragment 50.5 Da, within 0.01 Da: 0 formulas.
+    Fragment 137.06 Da is left out: it's within 0.01 Da of 137.0589.
+
+    Rank  Formula         Mass  Error/ppm  DBE  Fragments  137.0589  50.5
+       1  C8H18OS2  194.079908      +0.48    0  0 of 2     ?         -
+    """))
+}
+
+test "a row may have two notes of two lines each" with scenarios {
+  table = """
+    Symbol,Mass,Valence,Min,Max,Source,Note
+    C,12,4,1,2,"Wang, Audi,
+    AME","exact, by
+    definition, always"
+    O,15.99491461957,2,0,2,NIST,
+    """
+  with_tool(() => {
+    write_file("t.csv", "{table}\n")
+    expect_output("27.9949 -e t.csv -t 5ppm", 0, """
+      Mass 27.9949 Da, within 5 ppm: 0 formulas kept, 1 rejected.
+
+      Rejected       Mass  Error/ppm  Why
+      CO        27.994915      -0.52  partners: one atom has valence 4 and the rest add up to 2
+      """)
+  })
+}
+
+test "ditto marks that spread a row over several cells are refused" with scenarios {
+  table = """
+    a,b,symbol,mass,valence,min,max,c,d
+    x,x,N,14,3,0,10,",x
+    ",",O,16,2,0,30,x,"
+    """
+  with_tool(() => {
+    write_file("t.csv", "{table}\n")
+    expect_refusal("30 -e t.csv -t 0Da", "t.csv: a quote hides the rows after it, on line 2")
+  })
+}
+
+// Each run mends the fault that the one before it was refused for.
+test "of several faults, the first that's checked is named" with scenarios {
+  with_tool(() => {
+    rest = "-e t.csv -t 3ppm --isotopes 100,2"
+    expect_too_heavy("109.064 137.0589 {rest} --min-fragments 2", "137.0589", "109.064")
+    expect_refusal(
+      "137.0589 109.064 {rest} --min-fragments 2",
+      "--min-fragments is above the number of fragments (see --help)",
+    )
+    expect_refusal("44 {rest}", "t.csv: no such file or folder")
+
+    table = "{isotope_header}C,12,4,1,2,n/a,0\nO,16,2,0,2,0.5,0.25\n"
+    write_file("t.csv", "{table}C,13,4,0,2,0,0\n")
+    expect_refusal("44 {rest}", "t.csv: C is in the table twice, on line 4")
+
+    write_file("t.csv", table)
+    expect_refusal(
+      "44 {rest}",
+      "t.csv: plus1: must be a number with at most 6 decimal places, on line 2",
+    )
+  })
+}
+
 fn arguments_for(case: Case) -> Text {
   var words = "{case.mass} -e model.csv -t '{case.margin.text()}'"
   for peak in case.peaks { words.add(" {peak}") }
