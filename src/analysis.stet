@@ -20,9 +20,18 @@ pub data Question {
   fragment_tolerance: Tolerance,
   checks: Checks,
   min_fragments: Size,
-  isotopes: Isotopes?,
-  ranks_by_miss: Bool,  // This has no effect without isotopes.
+  isotopes: IsotopeUse,
   budget: Budget,
+}
+
+// Isotope peaks reject the formulas that don't fit them, and may also rank the rest by their miss.
+pub type IsotopeUse = not_given | reject_only(Isotopes) | reject_and_rank(Isotopes)
+
+pub fn IsotopeUse.measured(self) -> read Isotopes? {
+  match self {
+    :not_given => none
+    :reject_only(measured) | :reject_and_rank(measured) => measured
+  }
 }
 
 // Why a formula doesn't match the spectrum: the isotope peaks that it doesn't fit, and whether it
@@ -109,7 +118,7 @@ pub fn analyze(question: Question) -> Answer {
 
   claim (result.ranked + result.rejected).all_distinct(one => one.formula)
   claim is_in_order(result.rejected)
-  claim if question.ranks_by_miss and question.isotopes is some(measured) {
+  claim if question.isotopes is :reject_and_rank(measured) {
     is_in_order_of_miss(measured, result.ranked)
   } else {
     is_in_order(result.ranked) and has_ties_as_found(result.ranked, searched.matches)
@@ -133,7 +142,7 @@ pub fn analyze(question: Question) -> Answer {
   // Only the order of the kept formulas differs from what `rank` gives.
   spec assessed = searched.matches.map(found => assess(question, result.fragments, found))
   claim result.rejected == rank(assessed).1
-  claim if question.ranks_by_miss and question.isotopes is some(measured) {
+  claim if question.isotopes is :reject_and_rank(measured) {
     is_permutation(result.ranked, rank(assessed).0)
       and keeps_order_of_equal_misses(measured, result.ranked, rank(assessed).0)
   } else {
@@ -150,7 +159,7 @@ pub fn analyze(question: Question) -> Answer {
   spec unranked = candidates
   (kept, rejected) = rank(candidates)
   spec by_mass = kept
-  ranked = if question.ranks_by_miss and question.isotopes is some(measured) {
+  ranked = if question.isotopes is :reject_and_rank(measured) {
     rank_by_miss(measured, kept)
   } else {
     kept
@@ -165,14 +174,14 @@ pub fn analyze(question: Question) -> Answer {
 // Giving isotope peaks moves formulas from kept to rejected. Only ranking by the miss reorders any.
 pub proof fn isotopes_only_reject(question: Question) {
   claim if analyze(question) returns narrowed {
-    if analyze(Question { ..question, isotopes: none }) returns plain {
+    if analyze(Question { ..question, isotopes: :not_given }) returns plain {
       has_same_formulas(narrowed, plain)
         and (every one in narrowed.ranked { plain.ranked.has(one) })
-        and (question.ranks_by_miss or keeps_order(narrowed.ranked, plain.ranked))
+        and (question.isotopes is :reject_and_rank(_) or keeps_order(narrowed.ranked, plain.ranked))
     }
   }
 
-  plain_question = Question { ..question, isotopes: none }
+  plain_question = Question { ..question, isotopes: :not_given }
   if analyze(question) returns narrowed {
     if analyze(plain_question) returns plain {
       prove identical(narrowed.fragments, plain.fragments)
@@ -189,24 +198,25 @@ pub proof fn isotopes_only_reject(question: Question) {
         masses.window(question.mass, question.tolerance),
         question.budget,
       ).matches
-      if not question.ranks_by_miss { same_order(narrowed.ranked, plain.ranked, matches) }
+      if question.isotopes is not :reject_and_rank(_) {
+        same_order(narrowed.ranked, plain.ranked, matches)
+      }
     }
   }
 }
 
 // Ranking by the miss changes only the order of the kept formulas, and not that of equal misses.
-pub proof fn misses_only_reorder(question: Question) {
+pub proof fn misses_only_reorder(question: Question, measured: Isotopes) {
+  require question.isotopes == :reject_and_rank(measured)
   claim if analyze(question) returns switched {
-    if analyze(Question { ..question, ranks_by_miss: false }) returns plain {
+    if analyze(Question { ..question, isotopes: :reject_only(measured) }) returns plain {
       identical(switched, Answer { ..plain, ranked: switched.ranked })
         and is_permutation(switched.ranked, plain.ranked)
-        and if question.isotopes is some(measured) {
-          keeps_order_of_equal_misses(measured, switched.ranked, plain.ranked)
-        }
+        and keeps_order_of_equal_misses(measured, switched.ranked, plain.ranked)
     }
   }
 
-  plain_question = Question { ..question, ranks_by_miss: false }
+  plain_question = Question { ..question, isotopes: :reject_only(measured) }
   if analyze(question) returns switched {
     if analyze(plain_question) returns plain {
       prove identical(switched.fragments, plain.fragments)
@@ -292,7 +302,7 @@ fn judge(question: Question, decomposed: [Fragment], formula: [Count], bonds: Bo
   supports = decomposed.map(fragment => fragment.support(formula))
   possible = supports.count(support => support is not :lacks)
   has_too_few_fragments = possible < question.min_fragments
-  peaks = if question.isotopes is some(measured) { measured.misfits(formula) } else { [] }
+  peaks = question.isotopes.measured()?.misfits(formula) else []
   if peaks.is_empty() and not has_too_few_fragments { return :kept(supports) }
 
   :mismatched(supports, Mismatch { peaks, has_too_few_fragments })
@@ -445,7 +455,7 @@ pub spec fn is_fair(
 
 // The isotope peaks, in order, whose predictions for the formula are outside what's allowed.
 pub spec fn missed_peaks(question: Question, formula: [Count]) -> [Peak] {
-  measured = question.isotopes else return []
+  :reject_only(measured) | :reject_and_rank(measured) = question.isotopes else return []
   measured.heights.peaks.filter(peak => not measured.is_allowed(formula, peak))
 }
 

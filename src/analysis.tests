@@ -1,4 +1,4 @@
-import ./elements { Percent }
+import ./elements { Abundance, Percent }
 import ./isotopes { Heights }
 import ./masses { Daltons }
 import ./model { Case, Row }
@@ -20,8 +20,7 @@ fn ask(
     fragment_tolerance: tolerance,
     checks: Checks {},
     min_fragments: 0,
-    isotopes: none,
-    ranks_by_miss: false,
+    isotopes: :not_given,
     budget: plenty,
   }
 }
@@ -35,6 +34,18 @@ expect best_name(162.1157, [131.0735, 83.0735]) == "C10H14N2"           // nicot
 expect best_name(305.1991, [136.0524, 169.1467]) == "C18H27NO3"         // capsaicin
 
 fn tolerance_of(margin: model.Margin) -> Tolerance { Tolerance.read(margin.text()) else never }
+
+fn isotope_use_of(case: Case, abundances: [Abundance]) -> IsotopeUse {
+  spectrum = case.spectrum else return :not_given
+  measured = Isotopes {
+    abundances,
+    heights: Heights.read(spectrum.text()) else never,
+    tolerance: Percent(case.isotope_tolerance else 10),
+    floor: case.isotope_floor.map(points => Percent(points)) else 0.5,
+  }
+
+  if case.rank_isotopes { :reject_and_rank(measured) } else { :reject_only(measured) }
+}
 
 fn question_of(case: Case) -> Question {
   table = elements.read_table(case.csv())
@@ -51,13 +62,7 @@ fn question_of(case: Case) -> Question {
       max_dbe: case.max_dbe.map(dbe => u32(dbe)),
     },
     min_fragments: case.min_fragments,
-    isotopes: case.spectrum.map(spectrum => Isotopes {
-      abundances,
-      heights: Heights.read(spectrum.text()) else never,
-      tolerance: Percent(case.isotope_tolerance else 10),
-      floor: case.isotope_floor.map(points => Percent(points)) else 0.5,
-    }),
-    ranks_by_miss: case.rank_isotopes,
+    isotopes: isotope_use_of(case, abundances),
     budget: Budget { ..plenty, formulas: case.max_formulas else plenty.formulas },
   }
 }

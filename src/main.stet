@@ -1,7 +1,7 @@
 import cli
 import io
 import system
-import ./analysis { Question, is_cut_short }
+import ./analysis { IsotopeUse, Question, is_cut_short }
 import ./bonding { Checks, Rule }
 import ./elements
 import ./isotopes { Heights, Isotopes, Leeway }
@@ -82,11 +82,11 @@ spec fn asks(options: Options, question: Question) -> Bool {
     and question.checks.max_dbe == options.max_dbe
     and question.min_fragments == options.min_fragments
     and question.min_fragments <= question.fragment_masses.size
-    and question.isotopes?.heights == options.isotopes
-    and (if question.isotopes is some(measured) {
+    and question.isotopes.measured()?.heights == options.isotopes
+    and (if question.isotopes.measured() is some(measured) {
       measured.tolerance == options.isotope_tolerance and measured.floor == options.isotope_floor
     })
-    and question.ranks_by_miss == options.rank_isotopes
+    and (question.isotopes is :reject_and_rank(_)) == options.rank_isotopes
     and question.budget.formulas == options.max_formulas
     and question.budget.steps == options.max_steps
 }
@@ -135,7 +135,7 @@ fn main() -> u8 {
 
   // The abundances are read for that table from that text, and only if there are isotope peaks.
   claim before analysis.analyze(question) {
-    if question.isotopes is some(measured) {
+    if question.isotopes.measured() is some(measured) {
       any elements.read_abundances(_, table) returned abundances {
         table == question.table and abundances == measured.abundances
       }
@@ -189,7 +189,7 @@ fn main() -> u8 {
     return complain(exit_bad_input, "{options.elements.text()}: {e}")
   }
 
-  var measured: Isotopes? = none
+  var isotope_use = IsotopeUse.not_given
   if options.isotopes is some(heights) {
     abundances = elements.read_abundances(text, table) catch e {
       return complain(exit_bad_input, "{options.elements.text()}: {e}")
@@ -197,6 +197,11 @@ fn main() -> u8 {
 
     (tolerance, floor) = (options.isotope_tolerance, options.isotope_floor)
     measured = Isotopes { abundances, heights, tolerance, floor }
+    isotope_use = if options.rank_isotopes {
+      :reject_and_rank(measured)
+    } else {
+      :reject_only(measured)
+    }
   }
 
   question = Question {
@@ -208,8 +213,7 @@ fn main() -> u8 {
     fragment_tolerance: options.tolerance_for_fragments(),
     checks: Checks { skipped: options.skip, min_dbe: options.min_dbe, max_dbe: options.max_dbe },
     min_fragments: options.min_fragments,
-    isotopes: measured,
-    ranks_by_miss: options.rank_isotopes,
+    isotopes: isotope_use,
     budget: Budget { formulas: options.max_formulas, steps: options.max_steps },
   }
 

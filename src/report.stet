@@ -97,7 +97,7 @@ fn repeat_summary(question: Question) -> Text {
 }
 
 fn isotope_summary(question: Question) -> Text {
-  measured = question.isotopes else return ""
+  measured = question.isotopes.measured() else return ""
   var text = ""
   for peak in measured.heights.peaks {
     text.add("Isotope {peak.shift.label} {figure_text(measured.rounded_value(peak))}%, ")
@@ -116,12 +116,10 @@ fn cutoff_text(cutoff: Cutoff, budget: Budget) -> Text {
 
 // The ranking has a column for each of these.
 fn peaks_of(question: Question) -> [Peak] {
-  if question.isotopes is some(measured) { measured.heights.peaks } else { [] }
+  if question.isotopes.measured() is some(measured) { measured.heights.peaks } else { [] }
 }
 
-fn shows_miss(question: Question) -> Bool {
-  question.ranks_by_miss and question.isotopes is not none
-}
+fn shows_miss(question: Question) -> Bool { question.isotopes is :reject_and_rank(_) }
 
 spec fn miss_column(question: Question) -> Int { first_peak_column + peaks_of(question).size }
 
@@ -169,13 +167,13 @@ fn ranked_row(question: Question, rank: Int, candidate: Candidate) -> List<Text>
   claim result[2] == mass_text(candidate.units)
   claim result[3] == error_text(question.mass, candidate.units)
   claim result[4] == halved(2 + candidate.bonds.ends - 2 * candidate.bonds.atoms)
-  claim if question.isotopes is some(measured) {
+  claim if question.isotopes.measured() is some(measured) {
     every i, peak in measured.heights.peaks {
       result.get(first_peak_column + i) == prediction_text(measured, candidate, peak)
     }
   }
 
-  claim if question.ranks_by_miss and question.isotopes is some(measured) {
+  claim if question.isotopes is :reject_and_rank(measured) {
     result.get(miss_column(question)) == miss_text(measured, candidate)
   }
 
@@ -195,9 +193,9 @@ fn ranked_row(question: Question, rank: Int, candidate: Candidate) -> List<Text>
     halved(candidate.bonds.spare_ends()),
   ]
 
-  if question.isotopes is some(measured) {
+  if question.isotopes.measured() is some(measured) {
     for peak in measured.heights.peaks { row.push(prediction_text(measured, candidate, peak)) }
-    if question.ranks_by_miss { row.push(miss_text(measured, candidate)) }
+    if shows_miss(question) { row.push(miss_text(measured, candidate)) }
   }
 
   :kept(supports) = candidate.verdict else panic("only kept formulas are ranked")
@@ -302,7 +300,7 @@ fn reasons(question: Question, decomposed: [Fragment], candidate: Candidate) -> 
 fn misfit_text(question: Question, candidate: Candidate, peak: Peak) -> Text {
   claim result.starts_with("isotopes: {peak.shift.label} would be ")
 
-  measured = question.isotopes else panic("only a peak that was given can be missed")
+  measured = question.isotopes.measured() else panic("only a peak that was given can be missed")
   prediction = prediction_text(measured, candidate, peak)
   value = figure_text(measured.rounded_value(peak))
   "isotopes: {peak.shift.label} would be {prediction}%, not {value}%"

@@ -9,7 +9,7 @@ proof fn is_judged_alike(
 ) {
   require one.verdict is :kept(_), is_right(question, decomposed, one)
   require plain.formula == one.formula, plain.name == one.name
-  require is_right(Question { ..question, isotopes: none }, decomposed, plain)
+  require is_right(Question { ..question, isotopes: :not_given }, decomposed, plain)
   require has_own_supports(decomposed, one.formula, one.verdict)
   require has_own_supports(decomposed, plain.formula, plain.verdict)
   claim plain == one
