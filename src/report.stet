@@ -14,28 +14,17 @@ import ./search { Budget, Cutoff }
 type ShownMass = Decimal(6)
 
 const rejection_alignments: List<unicode.Align> = [:left, :right, :right, :left]
-const first_peak_column = 5
 
 pub fn write(question: Question, answer: Answer) -> Text {
   claim if is_cut_short(answer) { result.contains("\nCUT SHORT ") }
   claim result.starts_with(summary(question, answer))
-  claim if answer.ranked.size > 0 {
-    result.contains(
-      unicode.format_table(ranking_rows(question, answer.ranked), ranking_alignments(question))
-    )
-  }
-
+  claim if answer.ranked.size > 0 { result.contains(ranking(question, answer.ranked)) }
   claim if answer.rejected.size > 0 {
     result.contains(unicode.format_table(rejection_rows(question, answer), rejection_alignments))
   }
 
   var sections: List<Text> = [summary(question, answer)]
-  if not answer.ranked.is_empty() {
-    sections.push(
-      unicode.format_table(ranking_rows(question, answer.ranked), ranking_alignments(question))
-    )
-  }
-
+  if not answer.ranked.is_empty() { sections.push(ranking(question, answer.ranked)) }
   if not answer.rejected.is_empty() {
     sections.push(unicode.format_table(rejection_rows(question, answer), rejection_alignments))
   }
@@ -114,95 +103,132 @@ fn cutoff_text(cutoff: Cutoff, budget: Budget) -> Text {
   }
 }
 
-// The ranking has a column for each of these.
-fn peaks_of(question: Question) -> [Peak] {
-  if question.isotopes.measured() is some(measured) { measured.heights.peaks } else { [] }
-}
+// A column of the ranking. A fragment is known by its place among those that count.
+type Column =
+  | rank
+  | formula
+  | mass
+  | error
+  | dbe
+  | prediction(Isotopes, Peak)
+  | miss(Isotopes)
+  | score
+  | piece(fragment: Size)
 
-fn shows_miss(question: Question) -> Bool { question.isotopes is :reject_and_rank(_) }
-
-spec fn miss_column(question: Question) -> Int { first_peak_column + peaks_of(question).size }
-
-spec fn score_column(question: Question) -> Int {
-  miss_column(question) + if shows_miss(question) { 1 } else { 0 }
-}
-
-fn ranking_alignments(question: Question) -> List<unicode.Align> {
-  var alignments: List<unicode.Align> = [:right, :left, :right, :right, :right]
-  alignments.grow_by(peaks_of(question).size, :right)
-  if shows_miss(question) { alignments.push(:right) }
-  alignments
-}
-
-fn ranking_rows(question: Question, candidates: [Candidate]) -> List<List<Text>> {
-  // Below the header, each formula has one row, in order and numbered from 1.
-  claim result.size == 1 + candidates.size
-  claim every i, candidate in candidates { result[i + 1] == ranked_row(question, i + 1, candidate) }
-  claim every i, peak in peaks_of(question) {
-    result[0].get(first_peak_column + i) == peak_heading(peak)
-  }
-
-  claim if shows_miss(question) { result[0].get(miss_column(question)) == "Miss" }
-  claim every i, mass in question.fragment_masses {
-    result[0].get(score_column(question) + 1 + i) == exact_text(mass)
-  }
-
-  var header: List<Text> = ["Rank", "Formula", "Mass", "Error/ppm", "DBE"]
-  for peak in peaks_of(question) { header.push(peak_heading(peak)) }
-  if shows_miss(question) { header.push("Miss") }
-  if not question.fragment_masses.is_empty() { header.push("Fragments") }
-  for mass in question.fragment_masses { header.push(exact_text(mass)) }
-
-  var rows: List<List<Text>> = [header]
-  for index, candidate in candidates { rows.push(ranked_row(question, index + 1, candidate)) }
-
-  rows
-}
-
-fn peak_heading(peak: Peak) -> Text { "{peak.shift.label}/%" }
-
-fn ranked_row(question: Question, rank: Int, candidate: Candidate) -> List<Text> {
-  // The row has the formula's own name and numbers, and under each fragment its own piece.
-  claim result.size >= 5 and result[0] == "{rank}" and result[1] == candidate.name
-  claim result[2] == mass_text(candidate.units)
-  claim result[3] == error_text(question.mass, candidate.units)
-  claim result[4] == halved(2 + candidate.bonds.ends - 2 * candidate.bonds.atoms)
+fn ranking_columns(question: Question) -> List<Column> {
+  claim result.size >= 5 and result[..5] == [:rank, :formula, :mass, :error, :dbe]
   claim if question.isotopes.measured() is some(measured) {
-    every i, peak in measured.heights.peaks {
-      result.get(first_peak_column + i) == prediction_text(measured, candidate, peak)
-    }
+    every i, peak in measured.heights.peaks { result.get(5 + i) == :prediction(measured, peak) }
   }
 
+  spec after_peaks = 5 + (question.isotopes.measured()?.heights.peaks.size else 0)
   claim if question.isotopes is :reject_and_rank(measured) {
-    result.get(miss_column(question)) == miss_text(measured, candidate)
+    result.get(after_peaks) == :miss(measured)
   }
 
-  claim if candidate.verdict is :kept(supports) and question.fragment_masses.size > 0 {
-    result.size == score_column(question) + 1 + supports.size
-      and result[score_column(question)] == "{contained(candidate)} of {supports.size}"
-      and every i, support in supports {
-        result[score_column(question) + 1 + i] == support_text(question, support)
-      }
+  spec score = after_peaks + if question.isotopes is :reject_and_rank(_) { 1 } else { 0 }
+  spec fragments = question.fragment_masses.size
+  claim if fragments > 0 {
+    result.size == score + 1 + fragments
+      and result[score] == :score
+      and every i in 0..fragments { result[score + 1 + i] == :piece(i) }
   }
 
-  var row: List<Text> = [
-    "{rank}",
-    candidate.name,
-    mass_text(candidate.units),
-    error_text(question.mass, candidate.units),
-    halved(candidate.bonds.spare_ends()),
-  ]
-
+  var columns: List<Column> = [:rank, :formula, :mass, :error, :dbe]
   if question.isotopes.measured() is some(measured) {
-    for peak in measured.heights.peaks { row.push(prediction_text(measured, candidate, peak)) }
-    if shows_miss(question) { row.push(miss_text(measured, candidate)) }
+    for peak in measured.heights.peaks { columns.push(:prediction(measured, peak)) }
   }
+
+  if question.isotopes is :reject_and_rank(measured) { columns.push(:miss(measured)) }
+  if not question.fragment_masses.is_empty() { columns.push(:score) }
+  for i in 0..question.fragment_masses.size { columns.push(:piece(i)) }
+
+  columns
+}
+
+fn Column.heading(self, question: Question) -> Text {
+  claim if self is :prediction(_, peak) { result == "{peak.shift.label}/%" }
+  claim if self is :miss(_) { result == "Miss" }
+  claim if self is :piece(fragment) { result == exact_text(question.fragment_masses[fragment]) }
+
+  match self {
+    :rank => "Rank"
+    :formula => "Formula"
+    :mass => "Mass"
+    :error => "Error/ppm"
+    :dbe => "DBE"
+    :prediction(_, peak) => "{peak.shift.label}/%"
+    :miss(_) => "Miss"
+    :score => "Fragments"
+    :piece(fragment) => exact_text(question.fragment_masses[fragment])
+  }
+}
+
+fn Column.alignment(self) -> unicode.Align {
+  match self {
+    :rank | :mass | :error | :dbe | :prediction(_, _) | :miss(_) => :right
+    :formula | :score | :piece(_) => :left
+  }
+}
+
+fn Column.cell(self, question: Question, rank: Int, candidate: Candidate) -> Text {
+  // A row has the formula's own name and numbers, and under each fragment its own piece.
+  claim candidate.verdict is :kept(supports)
+    and result == match self {
+      :rank => "{rank}"
+      :formula => candidate.name
+      :mass => mass_text(candidate.units)
+      :error => error_text(question.mass, candidate.units)
+      :dbe => halved(2 + candidate.bonds.ends - 2 * candidate.bonds.atoms)
+      :prediction(measured, peak) => prediction_text(measured, candidate, peak)
+      :miss(measured) => miss_text(measured, candidate)
+      :score => "{contained(candidate)} of {supports.size}"
+      :piece(fragment) => support_text(question, supports[fragment])
+    }
 
   :kept(supports) = candidate.verdict else panic("only kept formulas are ranked")
-  if not question.fragment_masses.is_empty() { row.push("{candidate.score()} of {supports.size}") }
-  for support in supports { row.push(support_text(question, support)) }
+  match self {
+    :rank => "{rank}"
+    :formula => candidate.name
+    :mass => mass_text(candidate.units)
+    :error => error_text(question.mass, candidate.units)
+    :dbe => halved(candidate.bonds.spare_ends())
+    :prediction(measured, peak) => prediction_text(measured, candidate, peak)
+    :miss(measured) => miss_text(measured, candidate)
+    :score => "{candidate.score()} of {supports.size}"
+    :piece(fragment) => support_text(question, supports[fragment])
+  }
+}
 
-  row
+fn ranking(question: Question, candidates: [Candidate]) -> Text {
+  claim result == unicode.format_table(
+    ranking_rows(question, ranking_columns(question), candidates),
+    ranking_columns(question).map(column => column.alignment()),
+  )
+
+  columns = ranking_columns(question)
+  rows = ranking_rows(question, columns, candidates)
+  unicode.format_table(rows, columns.map(column => column.alignment()))
+}
+
+fn ranking_rows(
+  question: Question,
+  columns: [Column],
+  candidates: [Candidate],
+) -> List<List<Text>> {
+  // Below the headings, each formula has one row, in order and numbered from 1.
+  claim result.size == 1 + candidates.size
+  claim result[0] == columns.map(column => column.heading(question))
+  claim every i, candidate in candidates {
+    result[i + 1] == columns.map(column => column.cell(question, i + 1, candidate))
+  }
+
+  var rows: List<List<Text>> = [columns.map(column => column.heading(question))]
+  for i, candidate in candidates {
+    rows.push(columns.map(column => column.cell(question, i + 1, candidate)))
+  }
+
+  rows
 }
 
 fn support_text(question: Question, support: Support) -> Text {
