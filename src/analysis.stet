@@ -9,7 +9,7 @@ import ./fragments { Fragment, Support }
 import ./isotopes { Isotopes, Peak }
 import ./masses { Mass, Tolerance, Units }
 import ./repeats { Repeat }
-import ./search { Budget, Cutoff, Match }
+import ./search { Budget, Cutoff, Match, Outcome }
 
 pub data Question {
   table: List<Element>,
@@ -77,77 +77,40 @@ pub fn Answer.is_complete(self) -> Bool {
   @cutoff is none and @fragments.all(fragment => fragment.cutoff is none)
 }
 
+// The rules that compare two answers, with and without an isotope option, are in proofs/analysis.
 pub fn analyze(question: Question) -> Answer {
-  // Every formula within the limits and the tolerance is there, unless the search was cut short.
+  spec listed = result.ranked + result.rejected
+
+  // Every formula within the limits and the tolerance is listed, unless the search was cut short.
   claim if result.cutoff is none {
     every formula: Formula {
       if question.is_met_by(formula) {
-        (any one in result.ranked { one.formula == formula })
-          or any one in result.rejected { one.formula == formula }
+        any one in listed { one.formula == formula }
       }
     }
   }
 
-  // Nothing is marked as cut short unless its search was, on the user's own budget. Even then, all
-  // that it found is there.
-  spec searched =
-    search.find(question.table, masses.window(question.mass, question.tolerance), question.budget)
-  claim result.cutoff == searched.cutoff
-  claim result.ranked.size + result.rejected.size == searched.matches.size
-  claim every fragment in result.fragments {
-    identical(
-      fragment,
-      fragments.decompose(
-        question.table, fragment.mass, question.fragment_tolerance, question.budget,
-      ),
-    )
+  // No other formula is listed, and none is listed twice.
+  claim every one in listed { question.is_met_by(one.formula) }
+  claim listed.all_distinct(one => one.formula)
+
+  // Each has its own name and figures, and is kept just when it passes every check.
+  claim every one in listed { has_own_figures(question, one) }
+  claim every one in listed {
+    verdict_follows_checks(question, result.fragments, one.formula, one.bonds, one.verdict)
   }
 
-  claim are_decomposed(question, result.fragments)
-  claim every one in result.ranked {
-    is_right(question, result.fragments, one) and one.verdict is :kept(_)
-  }
+  claim every one in result.ranked { one.verdict is :kept(_) }
+  claim every one in result.rejected { is_rejected(one.verdict) }
 
-  claim every one in result.rejected {
-    is_right(question, result.fragments, one) and is_rejected(one.verdict)
-  }
+  // Both lists are in order, and only the kept formulas are ever ranked by their miss.
+  claim is_in_order(result.ranked, question.isotopes.to_rank_by())
+  claim is_in_order(result.rejected, none)
 
-  claim every one in result.ranked + result.rejected {
-    one.name == formulas.name(question.table, one.formula)
-  }
-
-  claim (result.ranked + result.rejected).all_distinct(one => one.formula)
-  claim is_in_order(result.rejected)
-  claim if question.isotopes is :reject_and_rank(measured) {
-    is_in_order_of_miss(measured, result.ranked)
-  } else {
-    is_in_order(result.ranked) and has_ties_as_found(result.ranked, searched.matches)
-  }
-
-  // Whatever the options, a formula is never ranked below one with fewer fragments.
-  claim every j in 0..result.ranked.size {
-    every i in 0..j { contained(result.ranked[i]) >= contained(result.ranked[j]) }
-  }
-
-  // These leave nothing open about the ranking, so that two answers can be compared.
-  claim every one in result.ranked + result.rejected { search.lists(searched.matches, one.formula) }
-  claim every found in searched.matches {
-    any one in result.ranked + result.rejected { one.formula == found.formula }
-  }
-
-  claim every one in result.ranked + result.rejected {
-    has_own_supports(result.fragments, one.formula, one.verdict)
-  }
-
-  // Only the order of the kept formulas differs from what `rank` gives.
-  spec assessed = searched.matches.map(found => assess(question, result.fragments, found))
-  claim result.rejected == rank(assessed).1
-  claim if question.isotopes is :reject_and_rank(measured) {
-    is_permutation(result.ranked, rank(assessed).0)
-      and keeps_order_of_equal_misses(measured, result.ranked, rank(assessed).0)
-  } else {
-    result.ranked == rank(assessed).0
-  }
+  // Each search is on the user's own budget, and the answer has its cutoff and all that it found.
+  claim result.cutoff == question.searched().cutoff
+  claim listed.size == question.searched().matches.size
+  claim has_each_decomposition(question, result.fragments)
 
   window = masses.window(question.mass, question.tolerance)
   outcome = search.find(question.table, window, question.budget)
@@ -155,7 +118,7 @@ pub fn analyze(question: Question) -> Answer {
     fragments.decompose(question.table, mass, question.fragment_tolerance, question.budget)
   })
 
-  candidates = outcome.matches.map(found => assess(question, decomposed, found))
+  candidates = assess_all(question, decomposed, outcome.matches)
   spec unranked = candidates
   (kept, rejected) = rank(candidates)
   spec by_mass = kept
@@ -171,77 +134,12 @@ pub fn analyze(question: Question) -> Answer {
   Answer { ranked, rejected, cutoff: outcome.cutoff, fragments: decomposed }
 }
 
-// Giving isotope peaks moves formulas from kept to rejected. Only ranking by the miss reorders any.
-pub proof fn isotopes_only_reject(question: Question) {
-  claim if analyze(question) returns narrowed {
-    if analyze(Question { ..question, isotopes: :not_given }) returns plain {
-      has_same_formulas(narrowed, plain)
-        and (every one in narrowed.ranked { plain.ranked.has(one) })
-        and (question.isotopes is :reject_and_rank(_) or keeps_order(narrowed.ranked, plain.ranked))
-    }
-  }
-
-  plain_question = Question { ..question, isotopes: :not_given }
-  if analyze(question) returns narrowed {
-    if analyze(plain_question) returns plain {
-      prove identical(narrowed.fragments, plain.fragments)
-      prove every one in narrowed.ranked { plain.ranked.has(one) } by {
-        prove every other in plain.ranked + plain.rejected {
-          if other.formula == one.formula { other == one }
-        } by {
-          is_judged_alike(question, plain.fragments, one, other)
-        }
-      }
-
-      matches = search.find(
-        question.table,
-        masses.window(question.mass, question.tolerance),
-        question.budget,
-      ).matches
-      if question.isotopes is not :reject_and_rank(_) {
-        same_order(narrowed.ranked, plain.ranked, matches)
-      }
-    }
-  }
-}
-
-// Ranking by the miss changes only the order of the kept formulas, and not that of equal misses.
-pub proof fn misses_only_reorder(question: Question, measured: Isotopes) {
-  require question.isotopes == :reject_and_rank(measured)
-  claim if analyze(question) returns switched {
-    if analyze(Question { ..question, isotopes: :reject_only(measured) }) returns plain {
-      identical(switched, Answer { ..plain, ranked: switched.ranked })
-        and is_permutation(switched.ranked, plain.ranked)
-        and keeps_order_of_equal_misses(measured, switched.ranked, plain.ranked)
-    }
-  }
-
-  plain_question = Question { ..question, isotopes: :reject_only(measured) }
-  if analyze(question) returns switched {
-    if analyze(plain_question) returns plain {
-      prove identical(switched.fragments, plain.fragments)
-      window = masses.window(question.mass, question.tolerance)
-      matches = search.find(question.table, window, question.budget).matches
-
-      prove matches.map(found => assess(question, plain.fragments, found))
-        == matches.map(found => assess(plain_question, plain.fragments, found))
-    }
-  }
-}
-
 // Returns the kept formulas and the rejected ones.
 fn rank(take candidates: List<Candidate>) -> (List<Candidate>, List<Candidate>) {
   claim is_permutation(result.0 + result.1, old candidates)
-  claim is_in_order(result.0)
-  claim is_in_order(result.1)
-  claim every j in 0..result.0.size {
-    every i in 0..j {
-      if may_precede(result.0[j], result.0[i]) {
-        appears_before(old candidates, result.0[i], result.0[j])
-      }
-    }
-  }
-
+  claim is_in_order(result.0, none)
+  claim is_in_order(result.1, none)
+  claim has_ties_as_in(result.0, old candidates)
   claim every one in result.0 { one.verdict is :kept(_) }
   claim every one in result.1 { one.verdict is not :kept(_) }
 
@@ -259,24 +157,37 @@ fn Contender.beats(self, other: Contender) -> Bool {
 
 // More fragments still rank higher, and then a smaller miss does. Ties stay as they were.
 fn rank_by_miss(measured: Isotopes, kept: [Candidate]) -> List<Candidate> {
-  proved require is_in_order(kept)
+  proved require is_in_order(kept, none)
   claim is_permutation(result, kept)
-  claim is_in_order_of_miss(measured, result)
   claim keeps_order_of_equal_misses(measured, result, kept)
+  claim is_in_order(result, measured)
 
   var contenders = kept.map(candidate => {
     Contender { candidate, score: candidate.score(), miss: measured.scaled_miss(candidate.formula) }
   })
 
   contenders.sort_with((one, other) => one.beats(other))
-  contenders.map(one => one.candidate)
+  ranked = contenders.map(one => one.candidate)
+  proof equal_misses_stay_in_order(measured, ranked, kept)
+  ranked
+}
+
+fn assess_all(question: Question, decomposed: [Fragment], matches: [Match]) -> List<Candidate> {
+  proved require are_decomposed(question, decomposed)
+  proved require search.all_fit(
+    question.table,
+    masses.window(question.mass, question.tolerance),
+    matches,
+  )
+  claim follow_from_matches(question, decomposed, matches, result)
+
+  matches.map(found => assess(question, decomposed, found))
 }
 
 fn assess(question: Question, decomposed: [Fragment], found: Match) -> Candidate {
   proved require are_decomposed(question, decomposed), question.is_met_by(found.formula)
   proved require found.units == units_of(question.table, found.formula)
-  claim result.formula == found.formula and is_right(question, decomposed, result)
-  claim result.name == formulas.name(question.table, found.formula)
+  claim result.formula == found.formula and follows_from_its_formula(question, decomposed, result)
 
   bonds = bonding.count_bonds(question.table, found.formula)
   Candidate {
@@ -291,8 +202,8 @@ fn assess(question: Question, decomposed: [Fragment], found: Match) -> Candidate
 
 fn judge(question: Question, decomposed: [Fragment], formula: [Count], bonds: Bonds) -> Verdict {
   proved require are_decomposed(question, decomposed), is_within_limits(question.table, formula)
-  claim is_fair(question, decomposed, formula, bonds, result)
-  claim has_own_supports(decomposed, formula, result)
+  claim verdict_follows_checks(question, decomposed, formula, bonds, result)
+  claim has_own_lists(question, decomposed, formula, bonds, result)
 
   // Most formulas end here, which saves trying every piece of every fragment on them.
   faults = bonding.faults(bonds, question.checks)
@@ -314,84 +225,43 @@ pub spec fn Question.is_met_by(self, formula: [Count]) -> Bool {
   is_within_limits(@table, formula) and weighs(@table, formula, @mass, @tolerance)
 }
 
+pub spec fn Question.searched(self) -> Outcome {
+  search.find(@table, masses.window(@mass, @tolerance), @budget)
+}
+
+pub spec fn has_each_decomposition(question: Question, decomposed: [Fragment]) -> Bool {
+  (table, tolerance) = (question.table, question.fragment_tolerance)
+  decomposed.size == question.fragment_masses.size and every i, mass in question.fragment_masses {
+    identical(decomposed[i], fragments.decompose(table, mass, tolerance, question.budget))
+  }
+}
+
 pub spec fn is_cut_short(answer: Answer) -> Bool {
   answer.cutoff is not none or any fragment in answer.fragments { fragment.cutoff is not none }
 }
 
-pub spec fn is_in_order(candidates: [Candidate]) -> Bool {
-  every i in 0..candidates.size {
-    every j in 0..i { may_precede(candidates[j], candidates[i]) }
+// The peaks whose misses rank the kept formulas, if any do.
+pub spec fn IsotopeUse.to_rank_by(self) -> Isotopes? {
+  if self is :reject_and_rank(measured) { measured } else { none }
+}
+
+pub spec fn is_in_order(candidates: [Candidate], by_miss: Isotopes?) -> Bool {
+  every j in 0..candidates.size {
+    every i in 0..j { may_precede(candidates[i], candidates[j], by_miss) }
   }
 }
 
-// More fragments always rank higher, then a closer mass does, and then an earlier name.
-pub spec fn may_precede(first: Candidate, second: Candidate) -> Bool {
+// More fragments always rank higher. Then a smaller miss does, if misses count, then a closer mass,
+// and then an earlier name.
+pub spec fn may_precede(first: Candidate, second: Candidate, by_miss: Isotopes?) -> Bool {
   if contained(first) != contained(second) { return contained(first) > contained(second) }
+  if by_miss is some(measured) {
+    (miss, other_miss) = (measured.exact_miss(first.formula), measured.exact_miss(second.formula))
+    if miss != other_miss { return miss < other_miss }
+  }
+
   if first.distance != second.distance { return first.distance < second.distance }
   first.name <= second.name
-}
-
-// More fragments rank higher here too, and then a smaller miss does.
-pub spec fn is_in_order_of_miss(measured: Isotopes, ranked: [Candidate]) -> Bool {
-  every j in 0..ranked.size {
-    every i in 0..j {
-      if contained(ranked[i]) == contained(ranked[j]) {
-        measured.exact_miss(ranked[i].formula) <= measured.exact_miss(ranked[j].formula)
-      } else {
-        contained(ranked[i]) > contained(ranked[j])
-      }
-    }
-  }
-}
-
-pub spec fn keeps_order_of_equal_misses(
-  measured: Isotopes,
-  ranked: [Candidate],
-  plain: [Candidate],
-) -> Bool {
-  every j in 0..ranked.size {
-    every i in 0..j {
-      if measured.exact_miss(ranked[i].formula) == measured.exact_miss(ranked[j].formula) {
-        appears_before(plain, ranked[i], ranked[j])
-      }
-    }
-  }
-}
-
-pub spec fn has_same_formulas(answer: Answer, other: Answer) -> Bool {
-  answer.ranked.size + answer.rejected.size == other.ranked.size + other.rejected.size
-    and every theirs in other.ranked + other.rejected {
-      any ours in answer.ranked + answer.rejected { ours.formula == theirs.formula }
-    }
-}
-
-pub spec fn has_own_supports(decomposed: [Fragment], formula: [Count], verdict: Verdict) -> Bool {
-  match verdict {
-    :kept(supports) | :mismatched(supports, _) =>
-      supports == decomposed.map(fragment => fragment.support(formula))
-    :badly_bonded(_) => true
-  }
-}
-
-// Any two of the few are in the same order among all.
-pub spec fn keeps_order(few: [Candidate], all: [Candidate]) -> Bool {
-  every j in 0..few.size {
-    every i in 0..j { appears_before(all, few[i], few[j]) }
-  }
-}
-
-// Formulas that nothing else tells apart are in the order that the search found them.
-pub spec fn has_ties_as_found(candidates: [Candidate], matches: [Match]) -> Bool {
-  every j in 0..candidates.size {
-    every i in 0..j {
-      if may_precede(candidates[j], candidates[i]) {
-        any late in 0..matches.size {
-          matches[late].formula == candidates[j].formula
-            and any early in 0..late { matches[early].formula == candidates[i].formula }
-        }
-      }
-    }
-  }
 }
 
 // A formula that fails a bonding check isn't tried on the fragments.
@@ -410,12 +280,12 @@ pub spec fn are_decomposed(question: Question, decomposed: [Fragment]) -> Bool {
   }
 }
 
-pub spec fn is_right(question: Question, decomposed: [Fragment], candidate: Candidate) -> Bool {
-  question.is_met_by(candidate.formula)
+// The name, the mass, the error and the bonds are those of the candidate's formula.
+pub spec fn has_own_figures(question: Question, candidate: Candidate) -> Bool {
+  describes(candidate.bonds, question.table, candidate.formula)
+    and candidate.name == formulas.name(question.table, candidate.formula)
     and candidate.units == units_of(question.table, candidate.formula)
     and candidate.distance == (candidate.units - question.mass.units).abs()
-    and describes(candidate.bonds, question.table, candidate.formula)
-    and is_fair(question, decomposed, candidate.formula, candidate.bonds, candidate.verdict)
 }
 
 // A rejection always has a reason to show.
@@ -428,7 +298,7 @@ pub spec fn is_rejected(verdict: Verdict) -> Bool {
 }
 
 // A formula is rejected just when it fails a check, and the verdict says which.
-pub spec fn is_fair(
+pub spec fn verdict_follows_checks(
   question: Question,
   decomposed: [Fragment],
   formula: [Count],
@@ -448,7 +318,9 @@ pub spec fn is_fair(
         })
         and (every fault: Fault { not has_fault(bonds, question.checks, fault) })
         and supports.size == decomposed.size
-        and every i, support in supports { is_true(question, decomposed[i], formula, support) }
+        and every i, support in supports {
+          gives_closest_piece_or_none(question, decomposed[i], formula, support)
+        }
     }
   }
 }
@@ -461,7 +333,7 @@ pub spec fn missed_peaks(question: Question, formula: [Count]) -> [Peak] {
 
 // A fragment supports a formula only by a part of it, which is the closest of those that were
 // found. It's lacking only if no part would do, and unknown only if none that was found will.
-pub spec fn is_true(
+pub spec fn gives_closest_piece_or_none(
   question: Question,
   fragment: Fragment,
   formula: [Count],
