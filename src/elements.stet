@@ -44,28 +44,58 @@ fn is_symbol(text: Str) -> Bool { text.bytes is ['A'..='Z'] | ['A'..='Z', 'a'..=
 const line_breaks = ascii_set("\r\n")
 const separators = ascii_set(",\r\n")
 
-// CSV reads all that's between two quotes as one cell, so ditto marks on two rows would join them.
-// A note may have several lines, but not with the commas of a whole row.
-fn could_hide_a_row(cells: [Text], own_elements: Int) -> Bool {
-  commas_in_a_row = csv.column_names<Element>().size - 1
-  broken = cells.filter(cell => cell.find_in(line_breaks) is not none)
-  if broken.is_empty() { return false }
-  if broken.any(cell => cell.count(",") >= commas_in_a_row) { return true }
+// An element's row has its symbol and its mass, valence, min and max, with a comma between each
+// two.
+const numbers_in_a_row = 4
+const commas_in_a_row = numbers_in_a_row
 
-  // Ditto marks in several columns can put those commas in other cells.
-  cells.sum(cell => cell.count(",")) >= commas_in_a_row and elements_in(cells) > own_elements
+// What a line of the table should be, and so how many elements it should describe.
+table LineKind | own_elements: Int {
+  headings     | 0
+  element      | 1
 }
 
-// How many elements the cells have a symbol and four numbers for, inside quotes or not.
+// CSV reads all that's between two quotes as one cell, so ditto marks on two rows would join them.
+// A note may have several lines, so the cells are suspect only if they have the makings of a row.
+fn could_hide_a_row(cells: [Text], kind: LineKind) -> Bool {
+  has_a_row_in_one_cell(cells) or has_a_row_across_cells(cells, kind)
+}
+
+// One cell has a line break and the commas of a whole row. Here N's row is in H's last cell:
+//
+//     symbol,mass,valence,min,max,source
+//     H,1,1,0,9,"
+//     N,14,3,0,9,"
+fn has_a_row_in_one_cell(cells: [Text]) -> Bool {
+  cells.any(cell => has_line_break(cell) and cell.count(",") >= commas_in_a_row)
+}
+
+// The line break and the commas are in any of the cells, which describe one element too many. Here
+// N's note c has the line break, and its note d has O's row:
+//
+//     a,b,symbol,mass,valence,min,max,c,d
+//     x,x,N,14,3,0,10,",x
+//     ",",O,16,2,0,30,x,"
+fn has_a_row_across_cells(cells: [Text], kind: LineKind) -> Bool {
+  cells.any(cell => has_line_break(cell))
+    and cells.sum(cell => cell.count(",")) >= commas_in_a_row
+    and elements_in(cells) > kind.own_elements
+}
+
+fn has_line_break(cell: Str) -> Bool { cell.find_in(line_breaks) is not none }
+
+// How many elements the cells have a symbol and the numbers for, inside quotes or not.
 fn elements_in(cells: [Text]) -> Int {
   text = cells.join(",")
   words = text.split_in(separators).map(word => word.trim())
-  min(words.count(word => is_symbol(word)), words.count(word => word.to_float() is not none) / 4)
+  symbols = words.count(word => is_symbol(word))
+  numbers = words.count(word => word.to_float() is not none)
+  min(symbols, numbers / numbers_in_a_row)
 }
 
 fn open_table(text: Str) -> csv.Reader {
   var reader = csv.named_reader(text, ',')
-  if could_hide_a_row(reader.names, own_elements: 0) { fail TableError.hidden_rows(reader.line) }
+  if could_hide_a_row(reader.names, :headings) { fail TableError.hidden_rows(reader.line) }
   reader.rename_columns(name => name.trim().lower_ascii())
   reader
 }
@@ -74,7 +104,7 @@ fn open_table(text: Str) -> csv.Reader {
 pub fn read_table(text: Str) -> List<Element> {
   var reader = open_table(text), elements = List<Element>()
   while reader.next() {
-    if could_hide_a_row(reader.row, own_elements: 1) { fail TableError.hidden_rows(reader.line) }
+    if could_hide_a_row(reader.row, :element) { fail TableError.hidden_rows(reader.line) }
     element = reader.decode<Element>(csv.RecordOptions { trim_cells: true })
     if elements.any(earlier => earlier.symbol == element.symbol) {
       fail TableError.repeated(element.symbol, reader.line)

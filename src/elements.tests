@@ -66,6 +66,19 @@ test "so are those on a row that has a proper note of two lines" {
   expect refusal(text) == "a quote hides the rows after it, on line 2"
 }
 
+test "each rule on hidden rows catches a table that the other doesn't" {
+  only_commas: List<Text> = ["H", "1", "1", "0", "9", "\n,,,,"]
+  expect has_a_row_in_one_cell(only_commas) and not has_a_row_across_cells(only_commas, :element)
+
+  spread: List<Text> = ["N", "14", "3", "0", "10", "x\n", ",O,16,2,0,30,"]
+  expect has_a_row_across_cells(spread, :element) and not has_a_row_in_one_cell(spread)
+}
+
+test "the headings should describe no element, though a row should describe one" {
+  cells: List<Text> = ["x\n", ",O,16,2,0,30,"]
+  expect could_hide_a_row(cells, :headings) and not could_hide_a_row(cells, :element)
+}
+
 // Notes as a spreadsheet would write them, and as a person might type them.
 const proper_notes: List<Text> = ["", "NIST", "\"Wang, Audi\"", "\"5\"\" disk\"", "\"AME,\n2020\""]
 const typed_notes: List<Text> = ["\"", "\"NIST", "NIST\"", "\"\"", "NIST, 2020", "#"]
