@@ -48,8 +48,7 @@ fn isotope_use_of(case: Case, abundances: [Abundance]) -> IsotopeUse {
 }
 
 fn question_of(case: Case) -> Question {
-  table = elements.read_table(case.csv())
-  abundances = elements.read_abundances(case.csv(), table)
+  (table, abundances) = elements.read_table_with_abundances(case.csv())
   Question {
     table,
     mass: Daltons(case.mass),

@@ -118,10 +118,11 @@ pub fn read_table(text: Str) -> List<Element> {
   elements
 }
 
-// Reads the isotope columns of the text that `table` was read from, and puts them in its order.
-pub fn read_abundances(text: Str, table: [Element]) -> List<Abundance> {
-  claim if succeeds { are_for(result, table) }
+// Reads the isotope columns too, once the rest of the table has been accepted.
+pub fn read_table_with_abundances(text: Str) -> (List<Element>, List<Abundance>) {
+  claim if succeeds { are_for(result.1, result.0) }
 
+  table = read_table(text)
   var reader = open_table(text), rows = List<Abundance>()
   for name in ["plus1", "plus2"] {
     if not reader.names.has(name) { fail TableError.no_isotope_column(name) }
@@ -131,9 +132,11 @@ pub fn read_abundances(text: Str, table: [Element]) -> List<Abundance> {
     rows.push(reader.decode<Abundance>(csv.RecordOptions { trim_cells: true }))
   }
 
-  table.map(element => {
-    rows.first_where(row => row.symbol == element.symbol) else panic("each element has a row")
+  abundances = table.map(element => {
+    rows.first_where(row => row.symbol == element.symbol) else panic("both are from the same rows")
   })
+
+  (table, abundances)
 }
 
 pub spec fn are_for(abundances: [Abundance], table: [Element]) -> Bool {

@@ -154,7 +154,7 @@ test "no digit of a mass is lost" (whole: Whole, fraction: Fraction) {
 
 const isotope_header = "symbol,mass,valence,min,max,plus1,plus2\n"
 
-fn abundances_in(text: Str) -> List<Abundance> { read_abundances(text, read_table(text)) }
+fn abundances_in(text: Str) -> List<Abundance> { read_table_with_abundances(text).1 }
 
 fn abundance_refusal(text: Str) -> Text {
   _ = abundances_in(text) catch e { return "{e}" }

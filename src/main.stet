@@ -3,7 +3,7 @@ import io
 import system
 import ./analysis { IsotopeUse, Question, is_cut_short }
 import ./bonding { Checks, Rule }
-import ./elements
+import ./elements { Element }
 import ./isotopes { Heights, Isotopes, Leeway }
 import ./masses { Mass, Tolerance, exact_text }
 import ./repeats { has_each_peak_once }
@@ -50,6 +50,15 @@ fn Options.first_heavy_fragment(self) -> Mass? {
 
   molecule = masses.window(@mass, @tolerance)
   @fragments.first_where(mass => masses.window(mass, @tolerance_for_fragments()).is_above(molecule))
+}
+
+// The table's isotope columns are read only if there are peaks to compare them with.
+fn read_elements(options: Options, text: Str) -> (List<Element>, IsotopeUse) {
+  heights = options.isotopes else return (elements.read_table(text), :not_given)
+  (table, abundances) = elements.read_table_with_abundances(text)
+  (tolerance, floor) = (options.isotope_tolerance, options.isotope_floor)
+  measured = Isotopes { abundances, heights, tolerance, floor }
+  (table, if options.rank_isotopes { :reject_and_rank(measured) } else { :reject_only(measured) })
 }
 
 const exit_cut_short: u8 = 1
@@ -100,11 +109,15 @@ spec fn has_heavy_fragment(options: Options) -> Bool {
   }
 }
 
+spec fn is_text_of(file: cli.File, text: Str) -> Bool {
+  any io.read_text(path, _) returned contents { path == file.path() and contents == text }
+}
+
 // The only reasons to refuse a command line that was read.
 spec fn is_bad_input() -> Bool {
   io.read_text failed _
     or elements.read_table failed _
-    or elements.read_abundances failed _
+    or elements.read_table_with_abundances failed _
     or any cli.read<Options>(_, _, _, _, _) returned options {
       has_heavy_fragment(options)
         or options.min_fragments
@@ -126,25 +139,22 @@ fn main() -> u8 {
 
   // The table is read from all of the file that the user named.
   claim before elements.read_table(text) {
-    any cli.read<Options>(_, _, _, _, _) returned options {
-      any io.read_text(path, _) returned contents {
-        path == options.elements.path() and contents == text
-      }
-    }
+    any cli.read<Options>(_, _, _, _, _) returned options { is_text_of(options.elements, text) }
   }
 
-  // The abundances are read for that table from that text, and only if there are isotope peaks.
+  // The abundances are read with that table, and only if there are isotope peaks.
   claim before analysis.analyze(question) {
     if question.isotopes.measured() is some(measured) {
-      any elements.read_abundances(_, table) returned abundances {
-        table == question.table and abundances == measured.abundances
+      any elements.read_table_with_abundances(_) returned read {
+        read == (question.table, measured.abundances)
       }
     }
   }
 
-  claim before elements.read_abundances(text, table) {
-    (any cli.read<Options>(_, _, _, _, _) returned options { options.isotopes is not none })
-      and any elements.read_table(source) returned read { source == text and read == table }
+  claim before elements.read_table_with_abundances(text) {
+    any cli.read<Options>(_, _, _, _, _) returned options {
+      options.isotopes is not none and is_text_of(options.elements, text)
+    }
   }
 
   // A command line that was read is answered, unless the input is bad.
@@ -185,23 +195,8 @@ fn main() -> u8 {
     return complain(exit_bad_input, e.unquoted())
   }
 
-  table = elements.read_table(text) catch e {
+  (table, isotope_use) = read_elements(options, text) catch e {
     return complain(exit_bad_input, "{options.elements.text()}: {e}")
-  }
-
-  var isotope_use = IsotopeUse.not_given
-  if options.isotopes is some(heights) {
-    abundances = elements.read_abundances(text, table) catch e {
-      return complain(exit_bad_input, "{options.elements.text()}: {e}")
-    }
-
-    (tolerance, floor) = (options.isotope_tolerance, options.isotope_floor)
-    measured = Isotopes { abundances, heights, tolerance, floor }
-    isotope_use = if options.rank_isotopes {
-      :reject_and_rank(measured)
-    } else {
-      :reject_only(measured)
-    }
   }
 
   question = Question {
