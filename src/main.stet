@@ -6,7 +6,7 @@ import ./bonding { Checks, Rule }
 import ./elements { Element }
 import ./isotopes { Heights, Isotopes, Leeway }
 import ./masses { Mass, Tolerance, exact_text }
-import ./repeats { has_each_peak_once }
+import ./repeats { Sifted, has_each_peak_once }
 import ./report
 import ./search { Budget }
 
@@ -45,85 +45,27 @@ Options is cli.Cli {
 
 fn Options.tolerance_for_fragments(self) -> Tolerance { @fragment_tolerance else @tolerance }
 
-fn Options.first_heavy_fragment(self) -> Mass? {
-  claim (result is not none) == has_heavy_fragment(self)
+// Why a command line that was read isn't answered, in the order that they're checked.
+type Refusal =
+  | too_heavy(fragment: Mass, molecule: Mass)
+  | too_few_fragments
+  | unreadable_file(reason: Text)
+  | bad_table(file: Text, reason: Text)
 
-  molecule = masses.window(@mass, @tolerance)
-  @fragments.first_where(mass => masses.window(mass, @tolerance_for_fragments()).is_above(molecule))
-}
-
-// The table's isotope columns are read only if there are peaks to compare them with.
-fn read_elements(options: Options, text: Str) -> (List<Element>, IsotopeUse) {
-  heights = options.isotopes else return (elements.read_table(text), :not_given)
-  (table, abundances) = elements.read_table_with_abundances(text)
-  (tolerance, floor) = (options.isotope_tolerance, options.isotope_floor)
-  measured = Isotopes { abundances, heights, tolerance, floor }
-  (table, if options.rank_isotopes { :reject_and_rank(measured) } else { :reject_only(measured) })
+fn Refusal.message(self) -> Text {
+  match self {
+    :too_heavy(fragment, molecule) =>
+      "fragment {exact_text(fragment)} is heavier than the molecule, "
+        + "{exact_text(molecule)}: the molecule's mass comes first (see --help)"
+    :too_few_fragments => "--min-fragments is above the number of fragments (see --help)"
+    :unreadable_file(reason) => reason
+    :bad_table(file, reason) => "{file}: {reason}"
+  }
 }
 
 const exit_cut_short: u8 = 1
 const exit_bad_input: u8 = 2
 const exit_output_lost: u8 = 3
-
-fn complain(exit_code: u8, message: Str) -> u8 {
-  io.report(exit_code, "formulas: {system.unquoted_line(message)}")
-}
-
-// Returns `exit_code` if all of the text was written.
-fn print(text: Str, exit_code: u8) -> u8 {
-  io.write_stdout(text) catch e {
-    if e.reason is :closed { return exit_output_lost }  // A reader such as `head` has seen enough.
-    return complain(exit_output_lost, "the output is incomplete: {e.text()}")
-  }
-
-  exit_code
-}
-
-// The question has what the command line says, with each peak once.
-spec fn asks(options: Options, question: Question) -> Bool {
-  question.mass == options.mass
-    and question.tolerance == options.tolerance
-    and question.fragment_tolerance == (options.fragment_tolerance else options.tolerance)
-    and has_each_peak_once(question.fragment_masses, options.fragments, question.fragment_tolerance)
-    and question.left_out == repeats.sift(options.fragments, question.fragment_tolerance).left_out
-    and question.checks.skipped == options.skip
-    and question.checks.min_dbe == options.min_dbe
-    and question.checks.max_dbe == options.max_dbe
-    and question.min_fragments == options.min_fragments
-    and question.min_fragments <= question.fragment_masses.size
-    and question.isotopes.measured()?.heights == options.isotopes
-    and (if question.isotopes.measured() is some(measured) {
-      measured.tolerance == options.isotope_tolerance and measured.floor == options.isotope_floor
-    })
-    and (question.isotopes is :reject_and_rank(_)) == options.rank_isotopes
-    and question.budget.formulas == options.max_formulas
-    and question.budget.steps == options.max_steps
-}
-
-spec fn has_heavy_fragment(options: Options) -> Bool {
-  any mass in options.fragments {
-    masses.outweighs(
-      masses.window(mass, options.fragment_tolerance else options.tolerance),
-      masses.window(options.mass, options.tolerance),
-    )
-  }
-}
-
-spec fn is_text_of(file: cli.File, text: Str) -> Bool {
-  any io.read_text(path, _) returned contents { path == file.path() and contents == text }
-}
-
-// The only reasons to refuse a command line that was read.
-spec fn is_bad_input() -> Bool {
-  io.read_text failed _
-    or elements.read_table failed _
-    or elements.read_table_with_abundances failed _
-    or any cli.read<Options>(_, _, _, _, _) returned options {
-      has_heavy_fragment(options)
-        or options.min_fragments
-          > repeats.sift(options.fragments, options.tolerance_for_fragments()).counted.size
-    }
-}
 
 fn main() -> u8 {
   // What's answered is what the user asked.
@@ -180,26 +122,25 @@ fn main() -> u8 {
     return print(e.help.map(line => "{line}\n").join(""), 0)
   }
 
-  if options.first_heavy_fragment() is some(heavy) {
-    message = "fragment {exact_text(heavy)} is heavier than the molecule, "
-      + "{exact_text(options.mass)}: the molecule's mass comes first"
-    return cli.report(cli.invalid("formulas", system.unquoted_line(message)))
+  question = question_for(options) catch refusal {
+    return complain(exit_bad_input, refusal.message())
   }
 
-  sifted = repeats.sift(options.fragments, options.tolerance_for_fragments())
-  if options.min_fragments > sifted.counted.size {
-    return cli.report(cli.invalid("formulas", "--min-fragments is above the number of fragments"))
-  }
+  answer = analysis.analyze(question)
+  print(report.write(question, answer), if answer.is_complete() { 0 } else { exit_cut_short })
+}
 
+fn question_for(options: Options) -> Question {
+  sifted = check_fragments(options)
   text = io.read_text(options.elements.path()) catch e {
-    return complain(exit_bad_input, e.unquoted())
+    fail Refusal.unreadable_file(e.unquoted())
   }
 
   (table, isotope_use) = read_elements(options, text) catch e {
-    return complain(exit_bad_input, "{options.elements.text()}: {e}")
+    fail Refusal.bad_table(options.elements.text(), "{e}")
   }
 
-  question = Question {
+  Question {
     table,
     mass: options.mass,
     tolerance: options.tolerance,
@@ -211,7 +152,96 @@ fn main() -> u8 {
     isotopes: isotope_use,
     budget: Budget { formulas: options.max_formulas, steps: options.max_steps },
   }
+}
 
-  answer = analysis.analyze(question)
-  print(report.write(question, answer), if answer.is_complete() { 0 } else { exit_cut_short })
+// Returns the fragments that count and those that are left out, unless they're refused.
+fn check_fragments(options: Options) -> Sifted {
+  if options.first_heavy_fragment() is some(heavy) { fail Refusal.too_heavy(heavy, options.mass) }
+  sifted = repeats.sift(options.fragments, options.tolerance_for_fragments())
+  if options.min_fragments > sifted.counted.size { fail Refusal.too_few_fragments }
+  sifted
+}
+
+fn Options.first_heavy_fragment(self) -> Mass? {
+  claim (result is not none) == has_heavy_fragment(self)
+
+  molecule = masses.window(@mass, @tolerance)
+  @fragments.first_where(mass => masses.window(mass, @tolerance_for_fragments()).is_above(molecule))
+}
+
+// The table's isotope columns are read only if there are peaks to compare them with.
+fn read_elements(options: Options, text: Str) -> (List<Element>, IsotopeUse) {
+  heights = options.isotopes else return (elements.read_table(text), :not_given)
+  (table, abundances) = elements.read_table_with_abundances(text)
+  (tolerance, floor) = (options.isotope_tolerance, options.isotope_floor)
+  measured = Isotopes { abundances, heights, tolerance, floor }
+  (table, if options.rank_isotopes { :reject_and_rank(measured) } else { :reject_only(measured) })
+}
+
+fn complain(exit_code: u8, message: Str) -> u8 {
+  io.report(exit_code, "formulas: {system.unquoted_line(message)}")
+}
+
+// Returns `exit_code` if all of the text was written.
+fn print(text: Str, exit_code: u8) -> u8 {
+  claim if io.write_stdout failed _ {
+    result == 3
+  } else {
+    result == exit_code and io.printed() == text
+  }
+
+  io.write_stdout(text) catch e {
+    if e.reason is :closed { return exit_output_lost }  // A reader such as `head` has seen enough.
+    return complain(exit_output_lost, "the output is incomplete: {e.text()}")
+  }
+
+  exit_code
+}
+
+// The rest of this file defines the terms that the claims use.
+
+// The question has what the command line says, with each peak once.
+spec fn asks(options: Options, question: Question) -> Bool {
+  question.mass == options.mass
+    and question.tolerance == options.tolerance
+    and question.fragment_tolerance == (options.fragment_tolerance else options.tolerance)
+    and has_each_peak_once(question.fragment_masses, options.fragments, question.fragment_tolerance)
+    and question.left_out == repeats.sift(options.fragments, question.fragment_tolerance).left_out
+    and question.checks.skipped == options.skip
+    and question.checks.min_dbe == options.min_dbe
+    and question.checks.max_dbe == options.max_dbe
+    and question.min_fragments == options.min_fragments
+    and question.min_fragments <= question.fragment_masses.size
+    and question.isotopes.measured()?.heights == options.isotopes
+    and (if question.isotopes.measured() is some(measured) {
+      measured.tolerance == options.isotope_tolerance and measured.floor == options.isotope_floor
+    })
+    and (question.isotopes is :reject_and_rank(_)) == options.rank_isotopes
+    and question.budget.formulas == options.max_formulas
+    and question.budget.steps == options.max_steps
+}
+
+spec fn has_heavy_fragment(options: Options) -> Bool {
+  any mass in options.fragments {
+    masses.outweighs(
+      masses.window(mass, options.fragment_tolerance else options.tolerance),
+      masses.window(options.mass, options.tolerance),
+    )
+  }
+}
+
+spec fn is_text_of(file: cli.File, text: Str) -> Bool {
+  any io.read_text(path, _) returned contents { path == file.path() and contents == text }
+}
+
+// The only reasons to refuse a command line that was read.
+spec fn is_bad_input() -> Bool {
+  io.read_text failed _
+    or elements.read_table failed _
+    or elements.read_table_with_abundances failed _
+    or any cli.read<Options>(_, _, _, _, _) returned options {
+      has_heavy_fragment(options)
+        or options.min_fragments
+          > repeats.sift(options.fragments, options.tolerance_for_fragments()).counted.size
+    }
 }
