@@ -2,9 +2,7 @@ import ./elements { Abundance, Percent }
 import ./isotopes { Heights }
 import ./masses { Daltons }
 import ./model { Case, Row }
-import ./samples { chnops }
-
-const plenty = Budget { formulas: 1 << 40, steps: 1 << 40 }
+import ./samples { chnops, unlimited }
 
 fn ask(
   take table: List<Element>,
@@ -21,7 +19,7 @@ fn ask(
     checks: Checks {},
     min_fragments: 0,
     isotopes: :not_given,
-    budget: plenty,
+    budget: unlimited,
   }
 }
 
@@ -62,7 +60,7 @@ fn question_of(case: Case) -> Question {
     },
     min_fragments: case.min_fragments,
     isotopes: isotope_use_of(case, abundances),
-    budget: Budget { ..plenty, formulas: case.max_formulas else plenty.formulas },
+    budget: Budget { ..unlimited, formulas: case.max_formulas else unlimited.formulas },
   }
 }
 

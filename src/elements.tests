@@ -1,3 +1,5 @@
+import ./samples { isotope_header }
+
 const header = "symbol,mass,valence,min,max\n"
 
 fn refusal(text: Str) -> Text {
@@ -151,8 +153,6 @@ test "no digit of a mass is lost" (whole: Whole, fraction: Fraction) {
   table = read_table("{header}C,{whole}.{fraction.zero_pad(12)},4,0,9\n")
   expect table[0].mass.units == whole * 1_000_000_000_000 + fraction
 }
-
-const isotope_header = "symbol,mass,valence,min,max,plus1,plus2\n"
 
 fn abundances_in(text: Str) -> List<Abundance> { read_table_with_abundances(text).1 }
 

@@ -1,14 +1,12 @@
-import ./samples { chnops }
+import ./samples { chnops, unlimited }
 
-const plenty = Budget { formulas: 1 << 40, steps: 1 << 40 }
-
-fn support(mass: Mass, formula: [Count], budget: Budget = plenty) -> Support {
+fn support(mass: Mass, formula: [Count], budget: Budget = unlimited) -> Support {
   decompose(chnops(), mass, :absolute(0.02), budget).support(formula)
 }
 
 test "a formula needs enough of every element" {
   piece: Formula = [7, 6, 3, 1, 0, 0]
-  fragment = decompose(chnops(), 137.058912, :relative(1), plenty)
+  fragment = decompose(chnops(), 137.058912, :relative(1), unlimited)
   expect fragment.support(piece) == :contains(piece)
 
   var formula = copy piece
@@ -28,7 +26,7 @@ test "the closest piece that the formula has the atoms for is chosen" {
 }
 
 test "a search that was cut short never shows that a formula lacks a fragment" {
-  budget = Budget { ..plenty, formulas: 1 }
+  budget = Budget { ..unlimited, formulas: 1 }
   expect support(28.005, [9, 9, 1, 0, 0, 0], budget) == :contains([2, 1, 1, 0, 0, 0])
   expect support(28.005, [0, 9, 0, 1, 0, 0], budget) == :unknown
 }

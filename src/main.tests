@@ -2,7 +2,7 @@
 import server/scenarios { CommandResult, run_command, start_command, write_file }
 import ./model { Case, StepLimit }
 import ./model_report
-import ./samples { chnops_csv }
+import ./samples { chnops_csv, isotope_header, ten_elements_csv }
 
 fn with_tool(scene: fn()) {
   scenarios.run(main, autostart: false, () => {
@@ -225,7 +225,6 @@ test "bad input is refused" with scenarios {
   })
 }
 
-const isotope_header = "symbol,mass,valence,min,max,plus1,plus2\n"
 const chno_rows = """
   C,12,4,1,80,1.0816,0
   H,1.00782503223,1,0,160,0.0115,0
@@ -667,20 +666,8 @@ test "a rising list of peaks is refused, by its first fragment" with scenarios {
 }
 
 test "a slip of the decimal point is refused" with scenarios {
-  rows = """
-    C,12,4,1,200,1.0816,0
-    H,1.00782503223,1,0,400,0.0115,0
-    N,14.00307400443,3,0,30,0.3653,0
-    O,15.99491461957,2,0,60,0.0381,0.2055
-    P,30.97376199842,3,0,5,0,0
-    S,31.9720711744,2,0,5,0.7896,4.4742
-    F,18.99840316273,1,0,10,0,0
-    Cl,34.968852682,1,0,5,0,31.9958
-    Br,78.9183376,1,0,3,0,97.2775
-    Si,27.97692653465,4,0,3,5.0801,3.3527
-    """
   with_tool(() => {
-    write_file("t.csv", "{isotope_header}{rows}\n")
+    write_file("t.csv", ten_elements_csv)
     expect_too_heavy("194.0804 1940.804 -e t.csv -t 3ppm --min-fragments 1", "1940.804", "194.0804")
   })
 }

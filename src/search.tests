@@ -1,7 +1,5 @@
 import ./masses { Daltons, Mass }
-import ./samples { chnops }
-
-const unlimited = Budget { formulas: 1 << 40, steps: 1 << 40 }
+import ./samples { chnops, unlimited }
 
 // The model weighs every formula within the limits, and skips nothing.
 fn every_formula(table: [Element]) -> List<(Formula, Int)> {

@@ -2,21 +2,18 @@
 # Checks that the built program, $PROGRAM, compares large lists of formulas and pieces in seconds.
 # Each report has to have the checksum that it had with a simpler and much slower comparison.
 set -eu
-. "$(dirname "$0")/tables.sh"
+. "$(dirname "$0")/helpers.sh"
 
 # The time limits are multiples of this, so they suit a slow machine too.
 start=$(date +%s%N)
-"$PROGRAM" 853.330955 -e ten.csv -t 5ppm --max-formulas 1000000 > out || [ $? = 1 ]
+run 60 1 853.330955 -e ten.csv -t 5ppm --max-formulas 1000000
 listing=$(($(date +%s%N) - start))
 
 # The molecule's search is cut short in each of these runs.
 check() {
-  name=$1 seconds=$(($2 * listing / 1000000000 + 5)) checksum=$3
+  name=$1 limit=$(($2 * listing / 1000000000 + 5)) checksum=$3
   shift 3
-  code=0
-  timeout "$seconds" "$PROGRAM" -t 5ppm "$@" > out || code=$?
-  [ "$code" != 124 ] || { echo "$name: took more than $seconds seconds"; exit 1; }
-  [ "$code" = 1 ] || { echo "$name: expected exit code 1, but got $code"; exit 1; }
+  run "$limit" 1 -t 5ppm "$@"
   [ "$(cksum < out)" = "$checksum" ] || { echo "$name: the report has changed"; exit 1; }
 }
 

@@ -2,18 +2,14 @@
 # Checks that comparing formulas with fragments takes the built program, $PROGRAM, only a few times
 # as long as listing them. Trying each formula on each piece takes up to some hundred times as long.
 set -eu
-. "$(dirname "$0")/tables.sh"
+. "$(dirname "$0")/helpers.sh"
 
 # With the bonding checks off, every formula is compared. Any search may be cut short.
-run() {
-  seconds=$1
+run_without_bonding() {
+  limit=$1
   shift
-  code=0
-  timeout "$seconds" "$PROGRAM" -e "$table" --max-formulas 150000 \
-    --skip parity --skip connected --skip partners "$@" > out || code=$?
-  [ "$code" != 124 ] || { echo "$*: took more than $seconds seconds"; exit 1; }
-  if grep -q '^CUT SHORT' out; then expected=1; else expected=0; fi
-  [ "$code" = "$expected" ] || { echo "$*: expected exit code $expected, but got $code"; exit 1; }
+  run "$limit" either -e "$table" --max-formulas 150000 \
+    --skip parity --skip connected --skip partners "$@"
 }
 
 # The time limit comes from listing each mass by itself, so it suits a slow machine too.
@@ -21,10 +17,10 @@ compare() {
   mass=$1 fragment=$2 tolerance=$3
   shift 3
   start=$(date +%s%N)
-  run 60 "$mass" -t "$tolerance"
-  run 60 "$fragment" -t "$tolerance"
+  run_without_bonding 60 "$mass" -t "$tolerance"
+  run_without_bonding 60 "$fragment" -t "$tolerance"
   listing=$(($(date +%s%N) - start))
-  run $((25 * listing / 1000000000 + 5)) "$mass" "$fragment" -t "$tolerance" "$@"
+  run_without_bonding $((25 * listing / 1000000000 + 5)) "$mass" "$fragment" -t "$tolerance" "$@"
 }
 
 table=ten.csv
