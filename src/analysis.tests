@@ -51,7 +51,7 @@ fn question_of(case: Case) -> Question {
     table,
     mass: Daltons(case.mass),
     tolerance: tolerance_of(case.margin),
-    fragment_masses: case.peaks.map(peak => Daltons(peak)),
+    fragment_masses: case.fragments.map(mass => Daltons(mass)),
     fragment_tolerance: tolerance_of(case.fragment_margin else case.margin),
     checks: Checks {
       skipped: case.skipped,

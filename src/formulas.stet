@@ -34,7 +34,7 @@ pub spec fn is_part_of(piece: [Count], formula: [Count]) -> Bool {
   piece.size == formula.size and every i in 0..piece.size { piece[i] <= formula[i] }
 }
 
-pub fn fits_in(piece: [Count], formula: [Count]) -> Bool {
+pub fn has_atoms_for(formula: [Count], piece: [Count]) -> Bool {
   require piece.size == formula.size
   claim result == is_part_of(piece, formula)
 

@@ -5,7 +5,7 @@
 // is a group that can use too few of the formula's atoms to make up a piece's mass. The pieces of a
 // small group are tried all at once, by a sieve.
 import ./elements { Count, Element }
-import ./formulas { Formula, fits_in, is_part_of, units_from, units_of }
+import ./formulas { Formula, has_atoms_for, is_part_of, units_from, units_of }
 import ./masses { Units }
 import ./search { Match }
 import ./sieves { Sieve }
@@ -134,7 +134,7 @@ pub fn Group.first_part(
     if @leads_to(pieces, place) { not is_part_of(pieces[place].formula, formula) }
   }
 
-  if @first >= end or not fits_in(@floor, formula) { return end }
+  if @first >= end or not has_atoms_for(formula, @floor) { return end }
   if shared_units(table, @ceiling, formula) < @lightest { return end }
 
   var best = end

@@ -24,7 +24,7 @@ test "finds the piece that trying each of them finds" (
   group = of_all(pieces, sieve_size)
   for _ in 0..50 {
     formula = List.filled_by(elements, _ => Count(rng.below(spread)))
-    expected = pieces.find_where(piece => fits_in(piece.formula, formula)) else size
+    expected = pieces.find_where(piece => has_atoms_for(formula, piece.formula)) else size
     expect group.first_part(table, pieces, formula, size) == expected
   }
 }

@@ -60,10 +60,10 @@ const units_per_step = 100_000_000
 pub fn Isotopes.misfits(self, formula: [Count]) -> List<Peak> {
   claim result == @heights.peaks.filter(peak => not @is_allowed(formula, peak))
 
-  @heights.peaks.filter(peak => not @fits(formula, peak))
+  @heights.peaks.filter(peak => not @allows(formula, peak))
 }
 
-fn Isotopes.fits(self, formula: [Count], peak: Peak) -> Bool {
+fn Isotopes.allows(self, formula: [Count], peak: Peak) -> Bool {
   claim result == @is_allowed(formula, peak)
 
   @scaled_distance(formula, peak).compare(@scaled_margin(peak)) <= 0

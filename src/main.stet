@@ -6,7 +6,7 @@ import ./bonding { Checks, Rule }
 import ./elements { Element }
 import ./isotopes { Heights, Isotopes, Leeway }
 import ./masses { Mass, Tolerance, exact_text }
-import ./repeats { Sifted, has_each_peak_once }
+import ./repeats { Separated, counts_each_fragment_once }
 import ./report
 import ./search { Budget }
 
@@ -131,7 +131,7 @@ fn main() -> u8 {
 }
 
 fn question_for(options: Options) -> Question {
-  sifted = check_fragments(options)
+  separated = check_fragments(options)
   text = io.read_text(options.elements.path()) catch e {
     fail Refusal.unreadable_file(e.unquoted())
   }
@@ -144,8 +144,8 @@ fn question_for(options: Options) -> Question {
     table,
     mass: options.mass,
     tolerance: options.tolerance,
-    fragment_masses: sifted.counted,
-    left_out: sifted.left_out,
+    fragment_masses: separated.counted,
+    left_out: separated.left_out,
     fragment_tolerance: options.tolerance_for_fragments(),
     checks: Checks { skipped: options.skip, min_dbe: options.min_dbe, max_dbe: options.max_dbe },
     min_fragments: options.min_fragments,
@@ -155,11 +155,11 @@ fn question_for(options: Options) -> Question {
 }
 
 // Returns the fragments that count and those that are left out, unless they're refused.
-fn check_fragments(options: Options) -> Sifted {
+fn check_fragments(options: Options) -> Separated {
   if options.first_heavy_fragment() is some(heavy) { fail Refusal.too_heavy(heavy, options.mass) }
-  sifted = repeats.sift(options.fragments, options.tolerance_for_fragments())
-  if options.min_fragments > sifted.counted.size { fail Refusal.too_few_fragments }
-  sifted
+  separated = repeats.separate(options.fragments, options.tolerance_for_fragments())
+  if options.min_fragments > separated.counted.size { fail Refusal.too_few_fragments }
+  separated
 }
 
 fn Options.first_heavy_fragment(self) -> Mass? {
@@ -200,13 +200,16 @@ fn print(text: Str, exit_code: u8) -> u8 {
 
 // The rest of this file defines the terms that the claims use.
 
-// The question has what the command line says, with each peak once.
+// The question has what the command line says, with each fragment once.
 spec fn asks(options: Options, question: Question) -> Bool {
   question.mass == options.mass
     and question.tolerance == options.tolerance
     and question.fragment_tolerance == (options.fragment_tolerance else options.tolerance)
-    and has_each_peak_once(question.fragment_masses, options.fragments, question.fragment_tolerance)
-    and question.left_out == repeats.sift(options.fragments, question.fragment_tolerance).left_out
+    and counts_each_fragment_once(
+      question.fragment_masses, options.fragments, question.fragment_tolerance,
+    )
+    and question.left_out
+      == repeats.separate(options.fragments, question.fragment_tolerance).left_out
     and question.checks.skipped == options.skip
     and question.checks.min_dbe == options.min_dbe
     and question.checks.max_dbe == options.max_dbe
@@ -242,6 +245,6 @@ spec fn is_bad_input() -> Bool {
     or any cli.read<Options>(_, _, _, _, _) returned options {
       has_heavy_fragment(options)
         or options.min_fragments
-          > repeats.sift(options.fragments, options.tolerance_for_fragments()).counted.size
+          > repeats.separate(options.fragments, options.tolerance_for_fragments()).counted.size
     }
 }

@@ -33,7 +33,7 @@ pub fn Spectrum.text(self) -> Text {
 pub data Case {
   needs_carbon: Bool,
   mass: Whole,
-  peaks: List<Whole>,
+  fragments: List<Whole>,
   margin: Margin,
   fragment_margin: Margin?,
   skipped: List<Rule>,
@@ -52,7 +52,7 @@ pub fn busy_case(mass: Whole) -> Case {
   Case {
     needs_carbon: false,
     mass,
-    peaks: [15, 28, 43, 50],
+    fragments: [15, 28, 43, 50],
     margin: :daltons(1),
     fragment_margin: :fortieths(1),
     skipped: [:parity],
@@ -67,7 +67,7 @@ pub fn busy_case(mass: Whole) -> Case {
   }
 }
 
-// The peaks grow with the mass, so that some formulas fit them and some don't.
+// The isotope peaks grow with the mass, so that some formulas fit them and some don't.
 pub fn busy_isotope_case(mass: Whole) -> Case {
   spectrum = Spectrum { hundreds: 1, plus1: 4 + mass / 6, plus2: mass / 16 }
   Case { ..busy_case(mass), spectrum, isotope_tolerance: 25, isotope_floor: 2 }
@@ -122,29 +122,29 @@ fn Margin.width_in_fortieths(self, measured: Int) -> Int {
 
 pub fn Case.margin_for_fragments(self) -> Margin { @fragment_margin else @margin }
 
-// Returns the peaks that count, and each one that's left out with the peak that it repeats.
-pub fn Case.sifted_peaks(self) -> (List<Whole>, List<(Whole, Whole)>) {
+// Returns the fragments that count, and each one that's left out with the one that it repeats.
+pub fn Case.separate_repeats(self) -> (List<Whole>, List<(Whole, Whole)>) {
   var counted = List<Whole>(), left_out = List<(Whole, Whole)>()
-  for i, peak in @peaks {
-    if @peaks[..i].has(peak) { continue }
-    near = counted.filter(earlier => @margin_for_fragments().allows(earlier, peak))
-    if near.is_empty() { counted.push(peak) } else { left_out.push((peak, near[0])) }
+  for i, fragment in @fragments {
+    if @fragments[..i].has(fragment) { continue }
+    near = counted.filter(earlier => @margin_for_fragments().allows(earlier, fragment))
+    if near.is_empty() { counted.push(fragment) } else { left_out.push((fragment, near[0])) }
   }
 
   (counted, left_out)
 }
 
 // The fitting masses needn't be whole, so this compares the edges, in fortieths of a dalton.
-pub fn Case.is_too_heavy(self, peak: Int) -> Bool {
-  lightest = 40 * peak - @margin_for_fragments().width_in_fortieths(peak)
+pub fn Case.is_too_heavy(self, fragment: Int) -> Bool {
+  lightest = 40 * fragment - @margin_for_fragments().width_in_fortieths(fragment)
   lightest > 40 * @mass + @margin.width_in_fortieths(@mass)
 }
 
-// Many cases are refused for a heavy peak, so the command is also tried on what's left of them.
-pub fn Case.with_and_without_heavy_peaks(self) -> List<Case> {
-  peaks = @peaks.filter(peak => not @is_too_heavy(peak))
-  if peaks == @peaks { return [self] }
-  [self, Case { ..self, peaks, min_fragments: min(@min_fragments, peaks.size) }]
+// Many cases are refused for a heavy fragment, so the command is also tried without those.
+pub fn Case.with_and_without_heavy_fragments(self) -> List<Case> {
+  fragments = @fragments.filter(fragment => not @is_too_heavy(fragment))
+  if fragments == @fragments { return [self] }
+  [self, Case { ..self, fragments, min_fragments: min(@min_fragments, fragments.size) }]
 }
 
 pub data Molecule { counts: List<Int>, mass: Int }
@@ -305,9 +305,9 @@ pub fn Case.expected(self, limit: StepLimit = StepLimit {}) -> Expected {
 
   margin = @margin_for_fragments()
   var fragments = List<Found>()
-  for i, peak in @peaks {
-    pieces = molecules.filter(one => margin.allows(peak, one.mass))
-    fragments.push(@search(peak, pieces, limit.met.get(i + 1)))
+  for i, mass in @fragments {
+    pieces = molecules.filter(one => margin.allows(mass, one.mass))
+    fragments.push(@search(mass, pieces, limit.met.get(i + 1)))
   }
 
   var kept = List<Row>(), rejected = List<Row>()

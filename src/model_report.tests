@@ -2,7 +2,7 @@
 import ./bonding { Fault }
 import ./model { Case, Expected, Found, Fraction, Molecule, Row, Whole, atoms }
 
-// The case has just the peaks that count.
+// The case has just the fragments that count.
 pub fn write(case: Case, left_out: [(Whole, Whole)], max_steps: Int, expected: Expected) -> Text {
   margin = case.margin_for_fragments()
   var text = "Mass {case.mass} Da, within {case.margin.text()}: "
@@ -14,8 +14,8 @@ pub fn write(case: Case, left_out: [(Whole, Whole)], max_steps: Int, expected: E
     text.add(warning(case, max_steps, fragment, "a formula marked ? may contain this fragment"))
   }
 
-  for (peak, earlier) in left_out {
-    text.add("Fragment {peak} Da is left out: it's within {margin.text()} of {earlier}.\n")
+  for (mass, earlier) in left_out {
+    text.add("Fragment {mass} Da is left out: it's within {margin.text()} of {earlier}.\n")
   }
 
   for one in case.readings() {
@@ -53,15 +53,15 @@ fn ranking(case: Case, kept: [Row]) -> Text {
   for one in case.readings() { header.push("M+{one.shift}/%") }
   if case.rank_isotopes { header.push("Miss") }
   numbers = [0] + List.filled_by(header.size - 2, i => 2 + i)
-  if case.peaks.size > 0 { header.push("Fragments") }
-  var lines: List<List<Text>> = [header + case.peaks.map(peak => "{peak}")]
+  if case.fragments.size > 0 { header.push("Fragments") }
+  var lines: List<List<Text>> = [header + case.fragments.map(mass => "{mass}")]
   for i, row in kept {
     var cells: List<Text> = ["{i + 1}"]
     cells.append(first_cells(case, row.molecule))
     cells.push(dbe(row.molecule))
     for one in case.readings() { cells.push(figure(row.molecule.prediction(one.shift))) }
     if case.rank_isotopes { cells.push(figure(case.miss(row.molecule))) }
-    if case.peaks.size > 0 { cells.push("{row.score()} of {case.peaks.size}") }
+    if case.fragments.size > 0 { cells.push("{row.score()} of {case.fragments.size}") }
     lines.push(cells + row.marks)
   }
 

@@ -1,14 +1,14 @@
-// Decides which of the fragments' masses count, and which only repeat a peak that was read before.
+// Decides which of the fragments' masses count, and which only repeat one that was read before.
 import ./masses { Mass, Tolerance, Window, is_within_tolerance }
 
 // A mass that's left out, since it's within the tolerance of an earlier one that counts.
 pub data Repeat { mass: Mass, earlier: Mass }
 
 // Each list is in the order given. A mass that's given again exactly adds nothing to either.
-pub data Sifted { counted: List<Mass>, left_out: List<Repeat> }
+pub data Separated { counted: List<Mass>, left_out: List<Repeat> }
 
-pub fn sift(given: [Mass], tolerance: Tolerance) -> Sifted {
-  claim has_each_peak_once(result.counted, given, tolerance)
+pub fn separate(given: [Mass], tolerance: Tolerance) -> Separated {
+  claim counts_each_fragment_once(result.counted, given, tolerance)
 
   // Each of the others is named once, with the first mass that it's within the tolerance of.
   claim names_the_rest(result.left_out, result.counted, given, tolerance)
@@ -16,7 +16,7 @@ pub fn sift(given: [Mass], tolerance: Tolerance) -> Sifted {
   var counted = List<Mass>(), left_out = List<Repeat>()
   var seen = Set<Mass>(), windows = List<Window>()
   for at, mass in given {
-    invariant has_each_peak_once(counted, given[..at], tolerance)
+    invariant counts_each_fragment_once(counted, given[..at], tolerance)
     invariant names_the_rest(left_out, counted, given[..at], tolerance)
     invariant every other: Mass { seen.has(other) == given[..at].has(other) }
     invariant windows == counted.map(one => masses.window(one, tolerance))
@@ -30,12 +30,16 @@ pub fn sift(given: [Mass], tolerance: Tolerance) -> Sifted {
     }
   }
 
-  Sifted { counted, left_out }
+  Separated { counted, left_out }
 }
 
 // The masses that count are in the order given, and none is within the tolerance of an earlier one.
 // Any other mass that was given is within the tolerance of an earlier one that counts.
-pub spec fn has_each_peak_once(counted: [Mass], given: [Mass], tolerance: Tolerance) -> Bool {
+pub spec fn counts_each_fragment_once(
+  counted: [Mass],
+  given: [Mass],
+  tolerance: Tolerance,
+) -> Bool {
   (every mass in counted { given.has(mass) })
     and (every j in 0..counted.size {
       every i in 0..j {

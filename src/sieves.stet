@@ -69,19 +69,19 @@ pub fn Sieve.first_part(self, pieces: [Match], formula: [Count]) -> Size? {
     if is_part_of(pieces[place].formula, formula) { result is some(first) and first <= place }
   }
 
-  var fitting = copy @members
+  var parts = copy @members
   for i, levels in @levels {
     invariant every member: Int {
-      fitting.has(member)
+      parts.has(member)
         == (0 <= member < @places.size
           and every done in 0..i { pieces[@places[member]].formula[done] <= formula[done] })
     }
 
     too_many = levels.partition_point(level => level.count <= formula[i])
-    if too_many < levels.size { fitting.remove_all(levels[too_many].needing) }
+    if too_many < levels.size { parts.remove_all(levels[too_many].needing) }
   }
 
-  @places[try fitting.first_from(0)]
+  @places[try parts.first_from(0)]
 }
 
 // The rest of this file defines the terms that the claims use.

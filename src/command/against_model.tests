@@ -6,7 +6,7 @@ import ../model_report
 
 fn arguments_for(case: Case) -> Text {
   var words = "{case.mass} -t '{case.margin.text()}'"
-  for peak in case.peaks { words.add(" {peak}") }
+  for fragment in case.fragments { words.add(" {fragment}") }
   for rule in case.skipped { words.add(" --skip {rule.name}") }
   if case.fragment_margin is some(margin) { words.add(" --fragment-tolerance '{margin.text()}'") }
   if case.min_dbe is some(dbe) { words.add(" --min-dbe {dbe}") }
@@ -21,8 +21,8 @@ fn arguments_for(case: Case) -> Text {
 }
 
 fn model_result(given: Case, limit: StepLimit = StepLimit {}) -> CommandResult {
-  (peaks, left_out) = given.sifted_peaks()
-  case = Case { ..given, peaks }
+  (fragments, left_out) = given.separate_repeats()
+  case = Case { ..given, fragments }
   if case.min_dbe is some(least) and case.max_dbe is some(most) and least > most {
     return refusal("--min-dbe is above --max-dbe (see --help)")
   }
@@ -31,11 +31,11 @@ fn model_result(given: Case, limit: StepLimit = StepLimit {}) -> CommandResult {
     return refusal("--rank-isotopes needs --isotopes (see --help)")
   }
 
-  if given.peaks.first_where(peak => given.is_too_heavy(peak)) is some(peak) {
-    return too_heavy("{peak}", "{case.mass}")
+  if given.fragments.first_where(fragment => given.is_too_heavy(fragment)) is some(fragment) {
+    return too_heavy("{fragment}", "{case.mass}")
   }
 
-  if case.min_fragments > case.peaks.size {
+  if case.min_fragments > case.fragments.size {
     return refusal("--min-fragments is above the number of fragments (see --help)")
   }
 
@@ -44,7 +44,7 @@ fn model_result(given: Case, limit: StepLimit = StepLimit {}) -> CommandResult {
 }
 
 fn expect_same_as_model(given: Case) {
-  for case in given.with_and_without_heavy_peaks() {
+  for case in given.with_and_without_heavy_fragments() {
     expect run_on(case.csv(), arguments_for(case)) == model_result(case)
   }
 }
@@ -66,11 +66,11 @@ test "prints what the model does for each mass, ranked by the miss" with scenari
 }
 
 // At 75,000 ppm, 37 is on the edge of 40's tolerance, though 40 is outside 37's.
-test "prints what the model does for any three close peaks, in any order" with scenarios {
+test "prints what the model does for any three close fragments, in any order" with scenarios {
   close: List<model.Whole> = [37, 40, 41, 43, 44]
   fragment_margin = each(model.Margin.daltons(3), model.Margin.fortieths(3))
-  peaks: List<model.Whole> = [each(close), each(close), each(close)]
-  case = Case { ..model.busy_isotope_case(58), peaks, fragment_margin }
+  fragments: List<model.Whole> = [each(close), each(close), each(close)]
+  case = Case { ..model.busy_isotope_case(58), fragments, fragment_margin }
   for min_fragments in 1..=3 { expect_same_as_model(Case { ..case, min_fragments }) }
 }
 
@@ -91,7 +91,7 @@ fn step_limit_in(report: Str, steps: Int) -> StepLimit {
 
 // A search either says that it ran out of steps, and has the first formulas, or it has them all.
 fn expect_honest_cuts(given: Case, steps: Int) {
-  for case in given.with_and_without_heavy_peaks() {
+  for case in given.with_and_without_heavy_fragments() {
     result = run_on(case.csv(), "{arguments_for(case)} --max-steps {steps}")
     expect result == model_result(case, step_limit_in(result.stdout, steps))
   }

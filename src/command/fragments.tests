@@ -91,7 +91,7 @@ test "an unknown fragment isn't given as a reason for a rejection" with scenario
     """)
 }
 
-test "a peak that's read twice counts once" with scenarios {
+test "a fragment that's read twice counts once" with scenarios {
   expect_report(chnops_csv, "194.0804 137.0589 90.0503 90.0504 -t 3ppm", 0, """
     Mass 194.0804 Da, within 3 ppm: 2 formulas kept, 2 rejected.
     Fragment 137.0589 Da, within 3 ppm: 3 formulas.

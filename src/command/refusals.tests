@@ -46,7 +46,7 @@ test "--rank-isotopes is refused without --isotopes" with scenarios {
     == refusal("--rank-isotopes needs --isotopes (see --help)")
 }
 
-test "a rising list of peaks is refused, by its first fragment" with scenarios {
+test "a rising list of masses is refused, by its first fragment" with scenarios {
   expect run_on(chnops_csv, "109.064 137.0589 194.0804 -t 3ppm") == too_heavy("137.0589", "109.064")
 }
 
