@@ -276,7 +276,8 @@ pub spec fn contained(candidate: Candidate) -> Int {
 pub spec fn are_decomposed(question: Question, decomposed: [Fragment]) -> Bool {
   decomposed.size == question.fragment_masses.size and every i, fragment in decomposed {
     fragment.mass == question.fragment_masses[i]
-      and fragment.is_decomposed(question.table, question.fragment_tolerance)
+      and fragment.table == question.table
+      and fragment.is_decomposed(question.fragment_tolerance)
   }
 }
 
@@ -345,8 +346,7 @@ pub spec fn gives_closest_piece_or_none(
       and weighs(question.table, piece, fragment.mass, tolerance)
       and every other in fragment.pieces {
         if is_part_of(other.formula, formula) {
-          fragment.distance_to(question.table, piece)
-            <= fragment.distance_to(question.table, other.formula)
+          fragment.distance_to(piece) <= fragment.distance_to(other.formula)
         }
       }
     :lacks => every piece: Formula {

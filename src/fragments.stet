@@ -1,16 +1,16 @@
 // Decides whether a formula can contain a fragment.
 import ./elements { Count, Element }
-import ./formulas { Formula, is_part_of, units_from, units_of, weighs }
+import ./formulas { Formula, is_part_of, units_of, weighs }
 import ./groups { Group }
 import ./masses { Mass, Tolerance, outweighs }
 import ./search { Budget, Cutoff, Match }
 
-// The pieces are the formulas that fit the fragment's mass, closest first.
+// The pieces are the formulas of the table's elements that fit the fragment's mass, closest first.
 pub type Fragment {
   pub readonly mass: Mass,
   pub readonly pieces: List<Match>,
   pub readonly cutoff: Cutoff?,
-  table: List<Element>,
+  pub readonly table: List<Element>,
   group: Group,
 }
   claim @group.is_for(@pieces) and groups.are_weighed(@table, @pieces)
@@ -20,27 +20,27 @@ pub type Fragment {
 pub type Support = contains(Formula) | lacks | unknown
 
 // How far a piece's exact mass is from the fragment's.
-pub spec fn Fragment.distance_to(self, table: [Element], piece: [Count]) -> Int {
-  (units_of(table, piece) - @mass.units).abs()
+pub spec fn Fragment.distance_to(self, piece: [Count]) -> Int {
+  (units_of(@table, piece) - @mass.units).abs()
 }
 
-pub spec fn Fragment.is_closest_first(self, table: [Element]) -> Bool {
+pub spec fn Fragment.is_closest_first(self) -> Bool {
   every i in 0..@pieces.size {
     every j in 0..i {
-      @distance_to(table, @pieces[j].formula) <= @distance_to(table, @pieces[i].formula)
+      @distance_to(@pieces[j].formula) <= @distance_to(@pieces[i].formula)
     }
   }
 }
 
 // Each piece has the fragment's mass, and none is missing unless the search was cut short.
-pub spec fn Fragment.is_decomposed(self, table: [Element], tolerance: Tolerance) -> Bool {
+pub spec fn Fragment.is_decomposed(self, tolerance: Tolerance) -> Bool {
   (every piece in @pieces {
-    is_under_max(table, piece.formula) and weighs(table, piece.formula, @mass, tolerance)
+    is_under_max(@table, piece.formula) and weighs(@table, piece.formula, @mass, tolerance)
   })
-    and @is_closest_first(table)
+    and @is_closest_first()
     and if @cutoff is none {
       every piece: Formula {
-        if is_under_max(table, piece) and weighs(table, piece, @mass, tolerance) {
+        if is_under_max(@table, piece) and weighs(@table, piece, @mass, tolerance) {
           search.lists(@pieces, piece)
         }
       }
@@ -70,7 +70,7 @@ fn without_minimums(table: [Element]) -> List<Element> {
 }
 
 pub fn decompose(table: [Element], mass: Mass, tolerance: Tolerance, budget: Budget) -> Fragment {
-  claim result.mass == mass and result.is_decomposed(table, tolerance)
+  claim result.mass == mass and result.table == table and result.is_decomposed(tolerance)
   claim result.pieces.all_distinct(piece => piece.formula)
 
   // It has all that its search found, and is cut short only if that search was.
