@@ -130,7 +130,6 @@ pub fn analyze(question: Question) -> Answer {
 
   prove is_permutation(ranked, by_mass)
   prove is_permutation(ranked + rejected, unranked)
-  proof permutation_distinct(ranked + rejected, unranked, one => one.formula)
   Answer { ranked, rejected, cutoff: outcome.cutoff, fragments: decomposed }
 }
 

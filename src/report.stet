@@ -50,14 +50,10 @@ fn summary(question: Question, answer: Answer) -> Text {
       text.contains("\nCUT SHORT ")
     }
 
-    lines = fragment_summary(question, fragment)
-    proof joining_keeps(text, lines, "\nCUT SHORT ")
-    text.add(lines)
+    text.add(fragment_summary(question, fragment))
   }
 
-  lines = repeat_summary(question) + isotope_summary(question)
-  proof joining_keeps(text, lines, "\nCUT SHORT ")
-  text + lines
+  text + repeat_summary(question) + isotope_summary(question)
 }
 
 fn fragment_summary(question: Question, fragment: Fragment) -> Text {

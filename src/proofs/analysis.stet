@@ -64,8 +64,6 @@ pub proof fn misses_only_reorder(question: Question, measured: Isotopes) {
       prove every i, one in assessed { one == plain_assessed[i] } by {
         is_assessed_alike(question, plain_question, plain.fragments, one, plain_assessed[i])
       }
-
-      prove assessed == plain_assessed
     }
   }
 }
