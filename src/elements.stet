@@ -44,10 +44,9 @@ fn is_symbol(text: Str) -> Bool { text.bytes is ['A'..='Z'] | ['A'..='Z', 'a'..=
 const line_breaks = ascii_set("\r\n")
 const separators = ascii_set(",\r\n")
 
-// An element's row has its symbol and its mass, valence, min and max, with a comma between each
-// two.
-const numbers_in_a_row = 4
-const commas_in_a_row = numbers_in_a_row
+// Each of an element's columns but its symbol has a number: its mass, valence, min and max.
+const numbers_in_a_row = csv.column_names<Element>().size - 1
+const commas_in_a_row = csv.column_names<Element>().size - 1
 
 // What a line of the table should be, and so how many elements it should describe.
 table LineKind | own_elements: Int {
