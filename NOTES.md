@@ -54,7 +54,6 @@
 - With `--rank-isotopes`, more fragments come before a smaller miss even if a fragment's search was cut short.
 
 **The report**
-- A formula is written in Hill order, and ties are ranked by that text.
 - Of two pieces that are equally close, the one with fewer of the heavy elements is shown.
 - Masses are printed to 6 places, and errors and isotope figures to 2. A half goes to the even digit. So the
   figures of a formula that isotopes narrowly reject may look as if they fit.
